@@ -1,0 +1,3 @@
+# lidwatch
+
+Supervises a job on a Linux laptop that often sleeps.

@@ -1,0 +1,35 @@
+// Starts the user's command, and waits for it.
+import exec
+import ./outcome { JobEnd, StartFailure }
+
+// `grace` is how long the job's processes have to quit, between SIGTERM and SIGKILL.
+pub data Job { program: Text, arguments: List<Text>, grace: Duration }
+
+pub fn Job.start(self) -> exec.Child {
+  options = exec.Start {
+    // A restarted job would get only what the earlier one had left unread, so none gets any input.
+    input: :discard,
+    output: :inherit,
+    error: :inherit,
+    // A tree has ended only once all of its processes have, so none of them can meet a later copy.
+    group: :tree(0s),
+    ends_group: :after(@grace),
+  }
+
+  match exec.start(exec.any_program(@program, @arguments), options) {
+    :started(child) => child
+    :failed(:missing) => fail StartFailure.missing
+    :not_runnable => fail StartFailure.refused("it isn't a program")
+    :failed(cause) => fail StartFailure.refused("{cause}")
+  }
+}
+
+// Returns none if the wait was canceled while the job was still running.
+pub fn wait_for_end(child: exec.Child) -> JobEnd? {
+  match exec.wait_for_end(child) {
+    :exited(code) => :exited(u8(code))
+    :killed(signal) => :killed(signal)
+    :timed_out => none
+    :gone => panic("a job's end is only collected once")
+  }
+}

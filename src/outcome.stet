@@ -1,0 +1,23 @@
+// The ways that a run can end, and their exit codes, which are those of timeout(1).
+import unix
+
+// lidwatch couldn't do its own part, or its command line is wrong.
+pub const own_failure_code: u8 = 125
+
+pub type JobEnd = exited(u8) | killed(unix.SignalNumber)
+pub type StartFailure = missing | refused(Text)
+pub type Outcome = ended(JobEnd) | not_started(StartFailure)
+
+pub fn Outcome.exit_code(self) -> u8 {
+  // Only a job that succeeded by itself counts as a success.
+  claim (result == 0) == (self is :ended(:exited(0)))
+
+  match self {
+    :ended(:exited(code)) => code
+    :ended(:killed(signal)) => u8(128 + signal)
+    :not_started(:refused(_)) => 126
+    :not_started(:missing) => 127
+  }
+}
+
+expect Outcome.ended(:killed(9)).exit_code() == 137
