@@ -1,0 +1,93 @@
+// Divides a run into awake stretches and gaps.
+import ./clocks { Reading }
+
+pub type State = awake | asleep
+
+// `from` and `to` are elapsed times since the run began, and `began` is what the calendar said at
+// `from`.
+pub data Span { state: State, from: Duration, to: Duration, began: Moment }
+
+pub fn Span.length(self) -> Duration { @to - @from }
+
+pub type Timeline {
+  pub readonly first: Reading,
+  pub readonly latest: Reading,
+  pub readonly spans: List<Span>,
+}
+  claim @latest.follows(@first)
+  // The spans run from the start to the latest reading, and each begins where the last one ended.
+  claim @spans.size > 0 and @spans[0].from == 0s
+  claim @spans.size > 0 and @spans[@spans.size - 1].to == @latest.uptime - @first.uptime
+  claim every span in @spans { 0s <= span.from <= span.to }
+  claim every at in 1..@spans.size { @spans[at].from == @spans[at - 1].to }
+  // Stretches and gaps take turns, and the laptop was awake when it was last looked at.
+  claim every at in 1..@spans.size { @spans[at].state != @spans[at - 1].state }
+  claim @spans.size > 0 and @spans[@spans.size - 1].state == :awake
+
+pub fn Timeline.new(start: Reading) -> Timeline {
+  claim result.first == start and result.latest == start
+
+  span = Span { state: :awake, from: 0s, to: 0s, began: start.calendar }
+  Timeline { first: start, latest: start, spans: [span] }
+}
+
+pub fn Timeline.elapsed(self) -> Duration { @latest.elapsed_since(@first) }
+
+pub fn Timeline.total(self, state: State) -> Duration {
+  var total = 0s
+  for span in @spans {
+    if span.state == state { total += span.length() }
+  }
+
+  total
+}
+
+pub fn Timeline.advance(edit self, now: Reading) {
+  require now.follows(@latest)
+  claim @first == old @first and @latest == now
+
+  // A sleep adds one gap of exactly its length, and nothing else adds any.
+  claim match now.sleep_since(old @latest) {
+    some(sleep) => @spans.size == (old @spans).size + 2
+      and @spans[@spans.size - 2].state == :asleep
+      and @spans[@spans.size - 2].length() == sleep
+    none => @spans.size == (old @spans).size
+  }
+
+  claim every at in 0..(old @spans).size - 1 { @spans[at] == (old @spans)[at] }
+
+  current = @spans.size - 1
+  end = now.elapsed_since(@first)
+  if now.sleep_since(@latest) is some(sleep) {
+    // The clocks say how long the sleep was, but not when it began. Halfway between the two
+    // readings is never far out.
+    lead = now.awake_since(@latest) / 2
+    closed = @elapsed() + lead
+    opened = closed + sleep
+    @spans[current].to = closed
+    @spans.push(Span { state: :asleep, from: closed, to: opened, began: @latest.calendar + lead })
+    @spans.push(Span { state: :awake, from: opened, to: end, began: now.calendar - (end - opened) })
+  } else {
+    @spans[current].to = end
+  }
+
+  @latest = now
+}
+
+// Each instant of the run is in one span, and in no other.
+pub proof fn spans_cover_the_run(timeline: Timeline, instant: Duration) {
+  require 0s <= instant < timeline.elapsed()
+  claim timeline.spans.count(span => span.from <= instant < span.to) == 1
+
+  counted_once(timeline.spans, instant)
+}
+
+proof fn counted_once(spans: [Span], instant: Duration) {
+  require spans.size > 0 and spans[0].from <= instant
+  require every span in spans { span.from <= span.to }
+  require every at in 1..spans.size { spans[at].from == spans[at - 1].to }
+  claim spans.count(span => span.from <= instant < span.to)
+    == if instant < spans[spans.size - 1].to { 1 } else { 0 }
+
+  if spans.size > 1 { counted_once(spans[..spans.size - 1], instant) }
+}
