@@ -1,12 +1,18 @@
 // The ways that a run can end, and their exit codes, which are those of timeout(1).
 import unix
+import ./rules { Rule }
 
 // lidwatch couldn't do its own part, or its command line is wrong.
 pub const own_failure_code: u8 = 125
 
 pub type JobEnd = exited(u8) | killed(unix.SignalNumber)
 pub type StartFailure = missing | refused(Text)
-pub type Outcome = ended(JobEnd) | not_started(StartFailure)
+
+pub type Outcome =
+  | ended(JobEnd)  // The job ended by itself.
+  | stopped(Rule)
+  | interrupted(unix.SignalKind)  // lidwatch itself was told to stop.
+  | not_started(StartFailure)
 
 pub fn Outcome.exit_code(self) -> u8 {
   // Only a job that succeeded by itself counts as a success.
@@ -15,6 +21,8 @@ pub fn Outcome.exit_code(self) -> u8 {
   match self {
     :ended(:exited(code)) => code
     :ended(:killed(signal)) => u8(128 + signal)
+    :stopped(_) => 124
+    :interrupted(signal) => signal.exit_code()
     :not_started(:refused(_)) => 126
     :not_started(:missing) => 127
   }

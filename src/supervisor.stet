@@ -1,0 +1,173 @@
+// Decides what to do with the job each time the clocks are read. It touches neither the clocks nor
+// the job, so its rules can be proved.
+import unix
+import ./clocks { Reading, SinceBoot }
+import ./outcome { JobEnd, Outcome }
+import ./rules { Action, Progress, Rule }
+import ./timeline { Timeline }
+
+// Timers stand still during a sleep and ignore the calendar, so both are found by looking this
+// often.
+const look_every = 1s
+
+// What was seen in one look: the clocks, the job's end if it has just ended, and any signal that
+// asks lidwatch to stop.
+pub data Look { now: Reading, ended: JobEnd? = none, interrupt: unix.SignalKind? = none }
+
+// A look leads to one order, however many rules came due.
+pub type Order = wait | refresh | ask_to_quit | kill | start_again | finish(Outcome)
+
+// `quitting` holds the running clock from when the job was asked to quit.
+type JobState = running | quitting(SinceBoot) | killed
+
+pub type Supervisor {
+  pub readonly timeline: Timeline,
+  pending: List<Rule>,
+  grace: Duration,
+  job: JobState = :running,
+  // Why the run is ending. Without one, a job that's quitting will be started again.
+  verdict: Outcome? = none,
+}
+  claim @verdict is none or @job is not :running
+  claim @verdict is not some(:ended(_))
+
+pub fn Supervisor.new(start: Reading, all_rules: [Rule], grace: Duration) -> Supervisor {
+  claim result.timeline.first == start and result.pending == all_rules and result.grace == grace
+  claim result.job is :running
+
+  Supervisor { timeline: Timeline.new(start), pending: copy all_rules, grace }
+}
+
+// Returns how long to wait for the next look, unless the job ends or a signal comes first.
+pub fn Supervisor.patience(self) -> Duration {
+  now = @timeline.latest
+  var shortest = look_every
+  for rule in @pending {
+    if rule.time_left(@timeline.first, now) is some(left) { shortest = min(shortest, left) }
+  }
+
+  if @job is :quitting(since) { shortest = min(shortest, @grace - (now.running - since)) }
+  shortest
+}
+
+spec fn Supervisor.progress_at(self, now: Reading) -> Progress {
+  Progress { start: @timeline.first, previous: @timeline.latest, now }
+}
+
+spec fn Supervisor.is_called_for(self, action: Action, now: Reading) -> Bool {
+  any rule in @pending { rule.action == action and rule.is_due(@progress_at(now)) }
+}
+
+pub fn Supervisor.decide(edit self, look: Look) -> Order {
+  require look.now.follows(@timeline.latest)
+  spec before = old self
+  spec must_stop = before.is_called_for(:stop, look.now) or look.interrupt is not none
+  spec must_restart = before.is_called_for(:restart, look.now)
+  spec must_refresh = before.is_called_for(:refresh, look.now)
+
+  // A job that's at work gets the strongest action that's called for, and no other.
+  claim if before.job is :running and look.ended is none {
+    if must_stop or must_restart {
+      result is :ask_to_quit and @job == :quitting(look.now.running)
+    } else {
+      @job is :running and result == if must_refresh { Order.refresh } else { Order.wait }
+    }
+  }
+
+  // A stop is final, even one that comes in the middle of a restart. Nothing else ends the run
+  // early.
+  claim if result is not :finish(_) {
+    (@verdict is not none) == (must_stop or before.verdict is not none)
+  }
+
+  claim if must_stop or before.verdict is not none { result is not :start_again | :refresh }
+
+  // The run neither ends nor starts a second copy while the job is still there.
+  claim (result is :start_again | :finish(_)) == (look.ended is not none)
+  claim (result is :start_again)
+    == (look.ended is some(end)
+      and not must_stop
+      and before.verdict is none
+      and (before.job is not :running or (must_restart and end != :exited(0))))
+  claim if result is :start_again { @job is :running }
+
+  // The job is killed once it has had its grace in awake time, and no sooner.
+  claim (result is :kill)
+    == (look.ended is none
+      and before.job is :quitting(since)
+      and look.now.running - since >= @grace)
+  claim if result is :wait { @job == before.job }
+
+  // A job that had to be stopped never counts as having ended by itself.
+  claim if result is :finish(:ended(end)) { before.job is :running and look.ended == end }
+
+  // Limits stay as they were set, even across a restart, until they pass.
+  claim @timeline.first == before.timeline.first and @timeline.latest == look.now
+  claim @grace == before.grace
+  claim @pending == before.pending.filter(
+    rule => rule.trigger is :sleep(_) or not rule.is_due(before.progress_at(look.now))
+  )
+
+  progress = Progress { start: @timeline.first, previous: @timeline.latest, now: look.now }
+  @timeline.advance(look.now)
+  chosen = rules.strongest(rules.take_due(edit @pending, progress))
+  action = chosen?.action else :carry_on
+
+  if look.ended is some(end) and @job is :running and look.interrupt is none {
+    // The job resumes before this look, and may fail at once because of the sleep.
+    return if action is :restart and end != :exited(0) {
+      :start_again
+    } else {
+      :finish(:ended(end))
+    }
+  }
+
+  if look.interrupt is some(signal) {
+    @verdict = :interrupted(signal)
+  } else if @verdict is none and chosen is some(rule) and rule.action is :stop {
+    @verdict = :stopped(rule)
+  }
+
+  if look.ended is not none {
+    @job = :running
+    return if @verdict.take() is some(verdict) { :finish(verdict) } else { :start_again }
+  }
+
+  match @job {
+    :running if @verdict is not none or action is :restart => {
+      @job = :quitting(look.now.running)
+      :ask_to_quit
+    }
+    :running if action is :refresh => :refresh
+    :quitting(since) if look.now.running - since >= @grace => {
+      @job = :killed
+      :kill
+    }
+    :running | :quitting(_) | :killed => :wait
+  }
+}
+
+// However long the laptop sleeps, a job with awake time left is left alone.
+pub fn sleep_spends_no_allowance(take supervisor: Supervisor, now: Reading) -> Bool {
+  require now.follows(supervisor.timeline.latest) and supervisor.job is :running
+  require supervisor.pending.all(
+    rule => rule.trigger is :awake(allowance)
+      and now.running - supervisor.timeline.first.running < allowance
+  )
+  claim result
+
+  supervisor.decide(Look { now }) is :wait
+}
+
+// Whatever the date is set to, a run with no calendar limit gets the same order, and has the same
+// limits left.
+pub fn calendar_moves_no_other_limit(supervisor: Supervisor, look: Look, date: Moment) -> Bool {
+  require look.now.follows(supervisor.timeline.latest)
+  require supervisor.pending.all(rule => rule.trigger is not :calendar(_))
+  claim result
+
+  var as_it_was = copy supervisor, corrected = copy supervisor
+  as_it_was.decide(look)
+      == corrected.decide(Look { ..look, now: Reading { ..look.now, calendar: date } })
+    and as_it_was.pending == corrected.pending
+}

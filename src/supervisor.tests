@@ -1,0 +1,62 @@
+import ./laptop { after, morning }
+
+const deadline = Rule { trigger: :elapsed(8h), action: :stop }
+const stale = Rule { trigger: :sleep(2h), action: :restart }
+const nap = Rule { trigger: :sleep(10m), action: :refresh }
+
+fn with_every_action() -> Supervisor { Supervisor.new(morning(), [nap, deadline, stale], 10s) }
+
+fn Supervisor.pass(
+  edit self,
+  awake: Duration = 1s,
+  asleep: Duration = 0s,
+  ended: JobEnd? = none,
+) -> Order {
+  @decide(Look { now: after(@timeline.latest, awake, asleep), ended })
+}
+
+test "the longer the sleep, the stronger the one action" {
+  var supervisor = with_every_action()
+  expect supervisor.pass(asleep: 9m) == :wait
+  expect supervisor.pass(asleep: 10m) == :refresh
+  expect supervisor.pass(asleep: 2h) == :ask_to_quit
+  expect supervisor.pass(ended: :exited(0)) == :start_again
+  expect supervisor.pass() == :wait
+  expect supervisor.pass(asleep: 6h) == :ask_to_quit
+  expect supervisor.pass(ended: :exited(0)) == :finish(:stopped(deadline))
+}
+
+test "a deadline that passes while the job quits for a restart cancels the restart" {
+  var supervisor = with_every_action()
+  expect supervisor.pass(asleep: 3h) == :ask_to_quit
+  expect supervisor.pass(asleep: 6h, ended: :killed(15)) == :finish(:stopped(deadline))
+}
+
+test "sleep uses none of the grace, and the job is killed only once" {
+  var supervisor = with_every_action()
+  expect supervisor.pass(asleep: 3h) == :ask_to_quit
+  expect supervisor.pass(awake: 9.75s, asleep: 3h) == :wait
+  expect supervisor.patience() == 250ms
+  expect supervisor.pass(awake: 250ms) == :kill
+  expect supervisor.pass() == :wait
+  expect supervisor.pass(ended: :killed(9)) == :start_again
+}
+
+test "a job that ends on waking is started again only if it failed and a restart is due" {
+  for (asleep, code, order) in [
+    (3h, 1, Order.start_again),
+    (3h, 0, Order.finish(:ended(:exited(0)))),
+    (1h, 1, Order.finish(:ended(:exited(1)))),
+    (9h, 1, Order.finish(:ended(:exited(1)))),
+  ] {
+    var supervisor = with_every_action()
+    expect supervisor.pass(asleep: asleep, ended: :exited(u8(code))) == order
+  }
+}
+
+test "the next look comes within a second, and no later than the nearest limit" {
+  var supervisor = with_every_action()
+  expect supervisor.patience() == 1s
+  expect supervisor.pass(awake: 8h - 300ms) == :wait
+  expect supervisor.patience() == 300ms
+}
