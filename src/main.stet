@@ -2,14 +2,10 @@
 //
 // Supervises a job on a laptop that often sleeps.
 import cli
-import ./job { Job }
+import sockets
 import ./options { Options }
-import ./outcome { Outcome, StartFailure, own_failure_code }
-
-fn run(work: Job) -> Outcome {
-  child = work.start() catch StartFailure(cause) { return :not_started(cause) }
-  :ended(job.wait_for_end(child) else panic("nothing cancels the wait"))
-}
+import ./outcome { own_failure_code }
+import ./runner
 
 fn main() -> u8 {
   given = cli.read<Options>("lidwatch") catch e {
@@ -17,5 +13,10 @@ fn main() -> u8 {
     return own_failure_code
   }
 
-  run(given.job()).exit_code()
+  plan = given.plan()
+  ending = sockets.receive_signals(runner.caught_signals, signals => runner.run(plan, signals))
+
+  // Shells expect a program to end by the signal that it received.
+  if ending is :interrupted(signal) { Signals.exit_with_signal(signal) }
+  ending.exit_code()
 }

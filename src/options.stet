@@ -1,20 +1,89 @@
 // The command line.
 import cli
+import time
+import unix
 import ./job { Job }
+import ./rules { Action, Rule }
+import ./runner { Plan }
 
-// Runs a job on a laptop that sleeps.
+// Runs a job on a laptop that sleeps, under limits that each follow one clock.
+// An ACTION is continue, refresh, restart or stop. A limit that names none stops the job.
 pub data Options {
+  awake: List<Limit>,  // a limit on time awake, such as 2h or 90m=refresh
+  elapsed: List<Limit>,  // a limit on time awake and asleep together
+  after_sleep: List<SleepRule>,  // what to do after a sleep at least this long, such as 30m=restart
+  refresh_signal: RefreshSignal = :hup,  // the signal that refreshes the job
   grace: Length = 10s,  // the awake time that the job has to quit before it's killed
   program: cli.Setting,
   arguments: cli.Rest,
 }
 
 pub Options is cli.Cli {
-  grace as "--grace LENGTH", program as "PROGRAM", arguments as "ARGUMENT"
+  awake as "--awake LENGTH[=ACTION]"
+  elapsed as "--elapsed LENGTH[=ACTION]"
+  after_sleep as "--after-sleep LENGTH=ACTION"
+  refresh_signal as "--refresh-signal"
+  grace as "--grace LENGTH"
+  program as "PROGRAM"
+  arguments as "ARGUMENT"
 }
 
 type Length = Duration where it > 0s, "has to be more than zero"
 
-pub fn Options.job(self) -> Job {
-  Job { program: @program.text(), arguments: @arguments.texts(), grace: @grace }
+table RefreshSignal | kind: unix.SignalKind {
+  hup               | :hup
+  usr1              | :usr1
+  usr2              | :usr2
+}
+
+data Limit { length: Length, action: Action }
+data SleepRule { limit: Limit }
+
+// Splits TIME or TIME=ACTION. Returns none for an unknown action.
+fn split_action(text: Str) -> (Str, Action)? {
+  (before, after) = text.cut('=')
+  word = after else return (before, :stop)
+  (before, try Action.all.first_where(action => action.word == word))
+}
+
+Limit is Shown, FromText {
+  misfit = "must be a time above zero, such as 2h, or one with an action, such as 2h=restart"
+
+  fn text(self) -> Text { "{@length}={@action.word}" }
+
+  fn read(text: Str) -> Limit? {
+    (length, action) = try split_action(text)
+    Limit { length: try Length.of(try time.parse_duration(length)), action }
+  }
+}
+
+SleepRule is Shown, FromText {
+  misfit = "must be a time above zero and an action, such as 30m=restart"
+
+  fn text(self) -> Text { "{@limit}" }
+
+  fn read(text: Str) -> SleepRule? {
+    if text.has('=') { SleepRule { limit: try Limit.read(text) } } else { none }
+  }
+}
+
+pub fn Options.plan(self) -> Plan {
+  var all = List<Rule>()
+  for limit in @awake {
+    all.push(Rule { trigger: :awake(limit.length), action: limit.action })
+  }
+
+  for limit in @elapsed {
+    all.push(Rule { trigger: :elapsed(limit.length), action: limit.action })
+  }
+
+  for rule in @after_sleep {
+    all.push(Rule { trigger: :sleep(rule.limit.length), action: rule.limit.action })
+  }
+
+  Plan {
+    job: Job { program: @program.text(), arguments: @arguments.texts(), grace: @grace },
+    rules: all,
+    refresh_signal: @refresh_signal.kind,
+  }
 }

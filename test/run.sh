@@ -34,5 +34,49 @@ expect_exit 126 ./out
 expect_exit 0 sh -c 'setsid sleep 60 & echo $! > helper'
 expect_gone helper
 
+# A stopped job gets to clean up, even if it's paused, and even below a shell that quits at once.
+cat > tidy <<'END'
+trap 'sleep 0.3; echo tidied; exit' TERM
+touch ready
+while :; do sleep 0.1; done
+END
+expect_exit 124 --awake 1s sh -c 'sh tidy; true'
+expect_text out tidied
+expect_exit 124 --elapsed 1s sh -c 'trap "echo tidied; exit" TERM; kill -STOP $$; sleep 60'
+expect_text out tidied
+
+# One that won't quit is killed, along with a helper that left its group.
+began=$(date +%s)
+expect_exit 124 --awake 1s --grace 1s sh -c 'trap "" TERM; setsid sleep 60 & echo $! > helper; wait'
+expect_gone helper
+[ $(($(date +%s) - began)) -lt 30 ]
+
+# A refresh reaches the job, and not its helpers.
+expect_exit 0 --awake 1s=refresh sh -c 'trap "echo refreshed" HUP; sleep 2 && echo unharmed'
+expect_text out refreshed
+expect_text out unharmed
+
+# A restart waits until the last process of the first copy has let go of its lock.
+cat > locker <<'END'
+exec 9> lock
+flock -n 9 || exit 9
+if [ -e started ]; then exit 0; fi
+touch started
+(trap "" TERM; exec setsid sleep 60) &
+wait
+exit 8
+END
+expect_exit 0 --awake 1s=restart --grace 1s sh locker
+
+# SIGTERM is passed on to the job, and then ends lidwatch.
+rm ready
+"$PROGRAM" --awake 60s sh tidy > out 2> err &
+until [ -e ready ]; do sleep 0.1; done
+kill $!
+code=0
+wait $! || code=$?
+[ "$code" = 143 ]
+expect_text out tidied
+
 expect_exit 0 --help
 expect_text out usage
