@@ -4,9 +4,9 @@ import clock { FakeClock }
 import exec { FakeExec, FakeStreams, Script, Scripts }
 import sim
 import sockets { FakeSignals }
-import system { FakeEnv, FakeLog }
+import system { Disks, FakeDisk, FakeEnv, FakeLog }
 import tasks
-import unix { FakeProcess }
+import unix { FakeProcess, FakeStderr }
 
 fn jobs() -> FakeExec {
   var fake = FakeExec.new()
@@ -15,12 +15,14 @@ fn jobs() -> FakeExec {
   fake
 }
 
-with Env = FakeEnv { vars: Map(), arguments: [] },
+with Env = FakeEnv { vars: Map.of_pairs([("TZ", "UTC")]), arguments: [] },
+  Fs, Disk, Disks, FileInfo, FileControl = FakeDisk.new(),
   Exec, Scripts = jobs(),
   Clock = FakeClock { ms: 1_799_308_800_000 },  // 2027-01-07 08:00 UTC
   Process = FakeProcess.new(),
   Signals = FakeSignals.new(),
   Net = FakeStreams.new(),
+  Stderr = FakeStderr.new(),
   Log = FakeLog.new()
 
 // Something that happens to the laptop, once it has been awake for `at`.
@@ -51,6 +53,8 @@ fn timed(arguments: Str, incidents: [Incident] = []) -> (u8, Duration) {
   (code, Clock.monotonic() - began)
 }
 
+fn printed() -> Text { Stderr.bytes.utf8_lossy() }
+
 test "the job gets its own options, and its exit code is passed on" {
   Exec.register("maps", Script { steps: [:sleep(1m)], code: 3 })
   expect lidwatch("--grace 1s maps --grace north") == 3
@@ -61,6 +65,7 @@ test "a job that can't be started has the shell's exit codes" {
   Exec.register("notes", Script { runnable: false })
   expect lidwatch("notes") == 126
   expect lidwatch("absent") == 127
+  expect printed().contains("Result:  the job couldn't be started: no such program")
 }
 
 test "a wrong command line starts nothing" {
@@ -92,6 +97,25 @@ test "sleep counts as elapsed time" {
 test "setting the calendar moves no elapsed limit, and isn't taken for a sleep" {
   correction = Incident { at: 10.5s, set_by: each(-490_000h, -1h, 1h, 900_000h) }
   expect timed("--elapsed 1m --after-sleep 1s=stop maps", [correction]) == (124, 1m)
+}
+
+test "a calendar limit follows the calendar, through a sleep or a correction" {
+  (asleep, set_by) = each((59m, 0m), (0m, 59m), (3h, -121m))
+  expect timed("--calendar 09:00 maps", [Incident { at: 10.5s, asleep, set_by }]) == (124, 1m)
+}
+
+test "a calendar limit is in the laptop's time zone" {
+  Env.vars["TZ"] = "ULAT-8"
+  expect timed("--calendar 2027-01-07T16:02 maps") == (124, 2m)
+}
+
+test "a calendar limit that has passed, or an unknown time zone, starts nothing" {
+  expect lidwatch("--calendar 2027-01-07T07:00 maps") == 125
+  expect Log.lines
+    == ["lidwatch: --calendar 2027-01-07T07:00 has already passed: it's 2027-01-07 08:00:00 UTC"]
+  Env.vars["TZ"] = "Nowhere/Steppe"
+  expect lidwatch("--calendar 09:00 maps") == 125
+  expect Exec.calls.is_empty()
 }
 
 test "of the limits that pass during one sleep, only the strongest acts" {
@@ -134,4 +158,54 @@ test "a signal stops the job, even during a restart, and then ends lidwatch" {
 test "Ctrl-Z is ignored" {
   Signals.after(5s, :tstp)
   expect timed("maps") == (0, 5m)
+}
+
+test "the report lays out a day with a nap, a correction, a long sleep and a night" {
+  Exec.register("maps", Script { steps: [:sleep(3h)] })
+  rules = "--awake 4h --after-sleep 2h=restart --elapsed 3h=refresh --calendar 2027-01-08T06:00"
+  day = [
+    Incident { at: 40m + 0.5s, asleep: 15m },
+    Incident { at: 50m + 0.5s, set_by: -7m },
+    Incident { at: 70m + 0.5s, asleep: 5h },
+    Incident { at: 90m + 0.5s, asleep: 17h },
+  ]
+
+  expect timed("{rules} maps north", day).0 == 124
+  expect printed() == """
+    Job:     maps north
+    Result:  stopped, because the calendar limit of 2027-01-08 06:00:00 UTC passed
+    Time:    23:45:01.0 elapsed, 1:30:01.0 awake, 22:15:00.0 asleep
+
+          From          To  Calendar                 What happened
+     0:00:00.0   0:40:00.5  2027-01-07 08:00:00 UTC  awake for 40m 0.5s
+     0:00:00.0              2027-01-07 08:00:00 UTC    started the job
+     0:40:00.5   0:55:00.5  2027-01-07 08:40:00 UTC  asleep for 15m
+     0:55:00.5   1:25:00.5  2027-01-07 08:55:00 UTC  awake for 30m
+     1:05:01.0              2027-01-07 08:58:01 UTC    the calendar was set back by 7m
+     1:25:00.5   6:25:00.5  2027-01-07 09:18:00 UTC  asleep for 5h
+     6:25:00.5   6:45:00.5  2027-01-07 14:18:00 UTC  awake for 20m
+     6:25:01.0              2027-01-07 14:18:01 UTC    the elapsed limit of 3h passed: refresh (outranked)
+     6:25:01.0              2027-01-07 14:18:01 UTC    the laptop slept for 2h or more: restart
+     6:25:01.0              2027-01-07 14:18:01 UTC    sent the job SIGTERM
+     6:25:01.0              2027-01-07 14:18:01 UTC    the job was ended by SIGTERM
+     6:25:01.0              2027-01-07 14:18:01 UTC    started the job
+     6:45:00.5  23:45:00.5  2027-01-07 14:38:00 UTC  asleep for 17h
+    23:45:00.5  23:45:01.0  2027-01-08 07:38:00 UTC  awake for 0.5s
+    23:45:01.0              2027-01-08 07:38:01 UTC    the calendar limit of 2027-01-08 06:00:00 UTC passed: stop
+    23:45:01.0              2027-01-08 07:38:01 UTC    the laptop slept for 2h or more: restart (outranked)
+    23:45:01.0              2027-01-08 07:38:01 UTC    sent the job SIGTERM
+    23:45:01.0              2027-01-08 07:38:01 UTC    the job was ended by SIGTERM
+
+    """
+}
+
+test "a signal that can't be sent is reported, and the job is still killed in time" {
+  Exec.signal.answer_next(:failed(:denied))
+  expect timed("--awake 1m maps") == (124, 70s)
+  expect printed().contains("couldn't send the job SIGTERM: access is denied")
+}
+
+test "a rule is reported as outranked by a stronger action that's already under way" {
+  expect lidwatch("--awake 1m --awake 65s=restart stubborn") == 124
+  expect printed().contains("the awake limit of 1m 5s passed: restart (outranked)")
 }

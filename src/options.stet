@@ -1,7 +1,11 @@
 // The command line.
 import cli
+import error
+import system
 import time
 import unix
+import zone { Zone }
+import ./deadline { Deadline }
 import ./job { Job }
 import ./rules { Action, Rule }
 import ./runner { Plan }
@@ -11,6 +15,7 @@ import ./runner { Plan }
 pub data Options {
   awake: List<Limit>,  // a limit on time awake, such as 2h or 90m=refresh
   elapsed: List<Limit>,  // a limit on time awake and asleep together
+  calendar: List<CalendarLimit>,  // a limit by the calendar, such as 06:00 or 2027-01-08T06:00
   after_sleep: List<SleepRule>,  // what to do after a sleep at least this long, such as 30m=restart
   refresh_signal: RefreshSignal = :hup,  // the signal that refreshes the job
   grace: Length = 10s,  // the awake time that the job has to quit before it's killed
@@ -21,6 +26,7 @@ pub data Options {
 pub Options is cli.Cli {
   awake as "--awake LENGTH[=ACTION]"
   elapsed as "--elapsed LENGTH[=ACTION]"
+  calendar as "--calendar TIME[=ACTION]"
   after_sleep as "--after-sleep LENGTH=ACTION"
   refresh_signal as "--refresh-signal"
   grace as "--grace LENGTH"
@@ -37,6 +43,7 @@ table RefreshSignal | kind: unix.SignalKind {
 }
 
 data Limit { length: Length, action: Action }
+data CalendarLimit { written: Text, deadline: Deadline, action: Action }
 data SleepRule { limit: Limit }
 
 // Splits TIME or TIME=ACTION. Returns none for an unknown action.
@@ -57,6 +64,17 @@ Limit is Shown, FromText {
   }
 }
 
+CalendarLimit is Shown, FromText {
+  misfit = "must be a time, such as 06:00 or 2027-01-08T06:00, with or without an =ACTION"
+
+  fn text(self) -> Text { @written }
+
+  fn read(text: Str) -> CalendarLimit? {
+    (when, action) = try split_action(text)
+    CalendarLimit { written: text, deadline: try Deadline.parse(when), action }
+  }
+}
+
 SleepRule is Shown, FromText {
   misfit = "must be a time above zero and an action, such as 30m=restart"
 
@@ -67,7 +85,8 @@ SleepRule is Shown, FromText {
   }
 }
 
-pub fn Options.plan(self) -> Plan {
+// Fails if a calendar limit has already passed, which may mean that the laptop's date is wrong.
+pub fn Options.plan(self, now: Moment, here: Zone) -> Plan {
   var all = List<Rule>()
   for limit in @awake {
     all.push(Rule { trigger: :awake(limit.length), action: limit.action })
@@ -75,6 +94,15 @@ pub fn Options.plan(self) -> Plan {
 
   for limit in @elapsed {
     all.push(Rule { trigger: :elapsed(limit.length), action: limit.action })
+  }
+
+  for limit in @calendar {
+    moment = limit.deadline.resolve(now, here) else {
+      today = system.unquoted_line(here.format("%F %T %Z", now))
+      fail error.other("--calendar {limit} has already passed: it's {today}")
+    }
+
+    all.push(Rule { trigger: :calendar(moment), action: limit.action })
   }
 
   for rule in @after_sleep {
@@ -85,5 +113,6 @@ pub fn Options.plan(self) -> Plan {
     job: Job { program: @program.text(), arguments: @arguments.texts(), grace: @grace },
     rules: all,
     refresh_signal: @refresh_signal.kind,
+    here,
   }
 }

@@ -3,28 +3,32 @@ import exec
 import sockets
 import tasks
 import unix
+import zone { Zone }
 import ./clocks
 import ./job { Job }
 import ./outcome { Outcome, StartFailure }
+import ./report { Report }
 import ./rules { Rule }
 import ./supervisor { Look, Supervisor }
 
-pub data Plan { job: Job, rules: List<Rule>, refresh_signal: unix.SignalKind }
+pub data Plan { job: Job, rules: List<Rule>, refresh_signal: unix.SignalKind, here: Zone }
 
 // Ctrl-Z is caught only to be ignored. It would pause lidwatch and leave the job without limits.
 pub const caught_signals: List<unix.SignalKind> = [:int, :term, :hup, :quit, :tstp]
 
-type Runner { plan: Plan, supervisor: Supervisor }
+// It prints nothing, since a reader who stalled would then hold up the limits.
+pub type Runner { plan: Plan, supervisor: Supervisor }
 
-pub fn run(plan: Plan, signals: sockets.SignalQueue) -> Outcome {
-  var runner = Runner {
-    plan,
-    supervisor: Supervisor.new(clocks.read(), plan.rules, plan.job.grace),
-  }
+// The limits count from this call.
+pub fn Runner.new(plan: Plan) -> Runner {
+  Runner { plan, supervisor: Supervisor.new(clocks.read(), plan.rules, plan.job.grace) }
+}
 
+pub fn Runner.run(edit self, signals: sockets.SignalQueue) -> Outcome {
   loop {
-    child = plan.job.start() catch StartFailure(cause) { return :not_started(cause) }
-    if runner.follow(child, signals) is some(ending) { return ending }
+    child = @plan.job.start() catch StartFailure(cause) { return :not_started(cause) }
+    @supervisor.note(:started)
+    if @follow(child, signals) is some(ending) { return ending }
   }
 }
 
@@ -40,20 +44,32 @@ fn Runner.follow(edit self, child: exec.Child, signals: sockets.SignalQueue) -> 
     match @supervisor.decide(Look { now: clocks.read(), ended, interrupt }) {
       :wait => {}
       // The job's helpers don't expect this signal, and most of them would die of it.
-      :refresh => send(child, @plan.refresh_signal, to_group: false)
+      :refresh => @send(child, @plan.refresh_signal, to_group: false)
       :ask_to_quit => {
-        send(child, :term, to_group: true)
-        send(child, :cont, to_group: true)  // A paused job couldn't act on SIGTERM.
+        @send(child, :term, to_group: true)
+
+        // A paused job couldn't act on SIGTERM. If this fails, so did that, which has been noted.
+        _ = Exec.signal(child, :cont, true)
       }
-      :kill => send(child, :kill, to_group: true)
+      :kill => @send(child, :kill, to_group: true)
       :start_again => return none
       :finish(ending) => return ending
     }
   }
 }
 
-fn send(child: exec.Child, signal: unix.SignalKind, to_group: Bool) {
-  if Exec.signal(child, signal, to_group) is :failed(cause) {
-    Log.line("lidwatch: couldn't signal the job: {cause}")
+fn Runner.send(edit self, child: exec.Child, signal: unix.SignalKind, to_group: Bool) {
+  match Exec.signal(child, signal, to_group) {
+    :done => @supervisor.note(:sent(signal))
+    :failed(cause) => @supervisor.note(:not_sent(signal, "{cause}"))
   }
+}
+
+pub fn Runner.report(self, ending: Outcome) -> Text {
+  Report {
+    job: @plan.job,
+    timeline: @supervisor.timeline,
+    journal: @supervisor.journal,
+    here: @plan.here,
+  }.render(ending)
 }

@@ -2,6 +2,7 @@
 // the job, so its rules can be proved.
 import unix
 import ./clocks { Reading, SinceBoot }
+import ./journal { Entry, Event }
 import ./outcome { JobEnd, Outcome }
 import ./rules { Action, Progress, Rule }
 import ./timeline { Timeline }
@@ -22,6 +23,7 @@ type JobState = running | quitting(SinceBoot) | killed
 
 pub type Supervisor {
   pub readonly timeline: Timeline,
+  pub readonly journal: List<Entry> = [],
   pending: List<Rule>,
   grace: Duration,
   job: JobState = :running,
@@ -48,6 +50,37 @@ pub fn Supervisor.patience(self) -> Duration {
 
   if @job is :quitting(since) { shortest = min(shortest, @grace - (now.running - since)) }
   shortest
+}
+
+// Adds an event to the journal, dated by the latest look.
+pub fn Supervisor.note(edit self, take event: Event) {
+  span = @timeline.spans.size - 1
+  @journal.push(Entry { span, at: @timeline.elapsed(), calendar: @timeline.latest.calendar, event })
+}
+
+fn Supervisor.note_what_was_seen(
+  edit self,
+  look: Look,
+  previous: Reading,
+  due: [Rule],
+  strongest: Action,
+) {
+  under_way: Action = if @verdict is not none or look.interrupt is not none {
+    :stop
+  } else if @job is :running {
+    :carry_on
+  } else {
+    :restart
+  }
+
+  if look.now.correction_since(previous) is some(jump) { @note(:corrected(jump)) }
+  for rule in due {
+    is_outranked = rule.action.strength < max(strongest.strength, under_way.strength)
+    @note(if is_outranked { :outranked(rule) } else { :came_due(rule) })
+  }
+
+  if look.interrupt is some(signal) { @note(:interrupted(signal)) }
+  if look.ended is some(end) { @note(:ended(end)) }
 }
 
 spec fn Supervisor.progress_at(self, now: Reading) -> Progress {
@@ -110,8 +143,10 @@ pub fn Supervisor.decide(edit self, look: Look) -> Order {
 
   progress = Progress { start: @timeline.first, previous: @timeline.latest, now: look.now }
   @timeline.advance(look.now)
-  chosen = rules.strongest(rules.take_due(edit @pending, progress))
+  due = rules.take_due(edit @pending, progress)
+  chosen = rules.strongest(due)
   action = chosen?.action else :carry_on
+  @note_what_was_seen(look, progress.previous, due, action)
 
   if look.ended is some(end) and @job is :running and look.interrupt is none {
     // The job resumes before this look, and may fail at once because of the sleep.

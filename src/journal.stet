@@ -1,0 +1,18 @@
+// What was seen and done during a run, for the report.
+import unix
+import ./outcome { JobEnd }
+import ./rules { Rule }
+
+pub type Event =
+  | started
+  | corrected(Duration)  // The calendar was set forward by this much.
+  | came_due(Rule)
+  | outranked(Rule)  // It came due, but a stronger action was due too, or under way.
+  | interrupted(unix.SignalKind)
+  | sent(unix.SignalKind)
+  | not_sent(unix.SignalKind, Text)
+  | ended(JobEnd)
+
+// `span` is the position in the timeline of the awake stretch in which the event was noticed, and
+// `at` is the elapsed time.
+pub data Entry { span: Size, at: Duration, calendar: Moment, event: Event }

@@ -1,0 +1,110 @@
+// Lays out a run for a person to read: how it ended, and each stretch and gap with its events.
+import unicode
+import unix
+import zone { Zone }
+import ./job { Job }
+import ./journal { Entry, Event }
+import ./outcome { JobEnd, Outcome }
+import ./rules { Rule }
+import ./timeline { Timeline }
+
+pub data Report { job: read Job, timeline: read Timeline, journal: [Entry], here: read Zone }
+
+pub fn Report.render(self, ending: Outcome) -> Text {
+  elapsed = stopwatch(@timeline.elapsed())
+  awake = stopwatch(@timeline.total(:awake))
+  asleep = stopwatch(@timeline.total(:asleep))
+  summary: List<List<Text>> = [
+    ["Job:", ([@job.program] + @job.arguments).join(" ")],
+    ["Result:", @describe_outcome(ending)],
+    ["Time:", "{elapsed} elapsed, {awake} awake, {asleep} asleep"],
+  ]
+
+  unicode.format_table(summary, []) + "\n" + unicode.format_table(@rows(), [:right, :right])
+}
+
+fn Report.rows(self) -> List<List<Text>> {
+  var rows: List<List<Text>> = [["From", "To", "Calendar", "What happened"]], next_entry = 0
+  for position, span in @timeline.spans {
+    // The ends are rounded first, so that the length agrees with the ones that are shown.
+    length = span.to.round_down(shown_step) - span.from.round_down(shown_step)
+    what = "{span.state.name} for {words(length)}"
+    rows.push([stopwatch(span.from), stopwatch(span.to), @date(span.began), what])
+
+    while @journal.get(next_entry) is some(entry) and entry.span == position {
+      rows.push([stopwatch(entry.at), "", @date(entry.calendar), "  {@describe(entry.event)}"])
+      next_entry += 1
+    }
+  }
+
+  rows
+}
+
+fn Report.date(self, moment: Moment) -> Text { @here.format("%F %T %Z", moment) }
+
+fn Report.describe_outcome(self, ending: Outcome) -> Text {
+  match ending {
+    :ended(end) => describe_end(end)
+    :stopped(rule) => "stopped, because {@describe_trigger(rule)}"
+    :interrupted(signal) => "stopped, because lidwatch received {signal_name(signal)}"
+    :not_started(:missing) => "the job couldn't be started: no such program"
+    :not_started(:refused(cause)) => "the job couldn't be started: {cause}"
+  }
+}
+
+fn Report.describe(self, event: Event) -> Text {
+  match event {
+    :started => "started the job"
+    :corrected(jump) if jump < 0s => "the calendar was set back by {words(-jump)}"
+    :corrected(jump) => "the calendar was set forward by {words(jump)}"
+    :came_due(rule) => "{@describe_trigger(rule)}: {rule.action.word}"
+    :outranked(rule) => "{@describe_trigger(rule)}: {rule.action.word} (outranked)"
+    :interrupted(signal) => "lidwatch received {signal_name(signal)}"
+    :sent(signal) => "sent the job {signal_name(signal)}"
+    :not_sent(signal, cause) => "couldn't send the job {signal_name(signal)}: {cause}"
+    :ended(end) => describe_end(end)
+  }
+}
+
+fn Report.describe_trigger(self, rule: Rule) -> Text {
+  match rule.trigger {
+    :awake(allowance) => "the awake limit of {words(allowance)} passed"
+    :elapsed(allowance) => "the elapsed limit of {words(allowance)} passed"
+    :calendar(deadline) => "the calendar limit of {@date(deadline)} passed"
+    :sleep(length) => "the laptop slept for {words(length)} or more"
+  }
+}
+
+fn describe_end(end: JobEnd) -> Text {
+  match end {
+    :exited(code) => "the job exited with code {code}"
+    :killed(number) => {
+      name = unix.SignalKind.of_number(number).map(signal => signal_name(signal))
+      "the job was ended by {name else "signal {number}"}"
+    }
+  }
+}
+
+fn signal_name(signal: unix.SignalKind) -> Text { "SIG{signal.name.upper_ascii()}" }
+
+// Times are shown to a tenth of a second, which is also the shortest gap.
+const shown_step = 100ms
+
+// Returns a time such as 26:03:07.5.
+fn stopwatch(time: Duration) -> Text {
+  minutes = time % 1h / 1m
+  seconds = time % 1m / 1s
+  "{time / 1h}:{minutes.zero_pad(2)}:{seconds.zero_pad(2)}.{time % 1s / shown_step}"
+}
+
+// Returns a length such as 1d 2h 7.5s.
+fn words(length: Duration) -> Text {
+  var parts = List<Text>(), rest = length
+  for (unit, letter) in [(24h, "d"), (1h, "h"), (1m, "m")] {
+    if rest >= unit { parts.push("{rest / unit}{letter}") }
+    rest %= unit
+  }
+
+  if rest >= 1ms or parts.is_empty() { parts.push("{F64(rest.ms()) / 1000.0}s") }
+  parts.join(" ")
+}

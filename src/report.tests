@@ -1,0 +1,36 @@
+import ./laptop { after, morning }
+
+expect stopwatch(0s) == "0:00:00.0" and stopwatch(26h + 3m + 7.59s) == "26:03:07.5"
+expect words(0s) == "0s" and words(90m) == "1h 30m" and words(26h + 7.25s) == "1d 2h 7.25s"
+
+test "a job's name can't add a line to the report" {
+  job = Job { program: "maps", arguments: ["a\nResult: fine"], grace: 1s }
+  report = Report { job, timeline: Timeline.new(morning()), journal: [], here: Zone.new_utc() }
+  expect report.render(:not_started(:missing)).lines().count(line => line.starts_with("Result"))
+    == 1
+}
+
+data Step { awake_ms: u16, asleep_ms: u16, set_by_seconds: i32 }
+
+test "the printed spans take turns, and join up from zero to the end" (steps: List<Step>) {
+  var timeline = Timeline.new(morning())
+  for step in steps {
+    awake = Duration.from_ms(step.awake_ms)
+    asleep = Duration.from_ms(step.asleep_ms)
+    timeline.advance(
+      after(timeline.latest, awake, asleep, Duration.from_seconds(step.set_by_seconds))
+    )
+  }
+
+  job = Job { program: "maps", arguments: [], grace: 1s }
+  text = Report { job, timeline, journal: [], here: Zone.new_utc() }.render(:ended(:exited(0)))
+  rows = text.lines()[5..].map(line => line.words().list())
+  expect rows.size == 1 + 2 * steps.count(step => step.asleep_ms >= 100)
+  for at, row in rows {
+    expect row[0] == if at == 0 { "0:00:00.0" } else { rows[at - 1][1] }
+    expect row[5] == if at % 2 == 0 { "awake" } else { "asleep" }
+  }
+
+  total_ms = steps.sum(step => Int(step.awake_ms) + step.asleep_ms)
+  expect rows[rows.size - 1][1] == stopwatch(Duration.from_ms(total_ms))
+}
