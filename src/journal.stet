@@ -12,6 +12,7 @@ pub type Event =
   | sent(unix.SignalKind)
   | not_sent(unix.SignalKind, Text)
   | ended(JobEnd)
+  | not_saved(Text)
 
 // `span` is the position in the timeline of the awake stretch in which the event was noticed, and
 // `at` is the elapsed time.

@@ -12,12 +12,26 @@ import ./runner { Runner, caught_signals }
 
 fn supervise(given: Options) -> u8 {
   here = zone.local(system.time_zone())
-  var supervision = Runner.new(given.plan(Clock.now(), here))
-  ending = sockets.receive_signals(caught_signals, signals => supervision.run(signals))
-  io.print_error(supervision.report(ending).trim_end())
+  var run = Runner.new(given.plan(Clock.now(), here), given.report?.path())
+
+  // A file that can't be written is found out before any work is done.
+  run.save_report(none)
+
+  // The last save is made while signals are still caught, so that a second Ctrl-C can't lose it.
+  var save_failure: io.Error? = none
+  ending = sockets.receive_signals(caught_signals, signals => {
+    reached = run.run(signals)
+    run.save_report(reached) catch e { save_failure = e }
+    reached
+  })
+
+  if given.report is none or save_failure is not none {
+    io.print_error(run.report(ending).trim_end())
+  }
 
   // Shells expect a program to end by the signal that it received.
   if ending is :interrupted(signal) { Signals.exit_with_signal(signal) }
+  if save_failure is some(e) { fail e }
   ending.exit_code()
 }
 

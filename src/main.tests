@@ -2,6 +2,7 @@
 // processes.
 import clock { FakeClock }
 import exec { FakeExec, FakeStreams, Script, Scripts }
+import io
 import sim
 import sockets { FakeSignals }
 import system { Disks, FakeDisk, FakeEnv, FakeLog }
@@ -208,4 +209,53 @@ test "a signal that can't be sent is reported, and the job is still killed in ti
 test "a rule is reported as outranked by a stronger action that's already under way" {
   expect lidwatch("--awake 1m --awake 65s=restart stubborn") == 124
   expect printed().contains("the awake limit of 1m 5s passed: restart (outranked)")
+}
+
+fn saved() -> Text { io.read_text("report") }
+
+test "a report that's saved isn't printed" {
+  expect lidwatch("--report report maps") == 0
+  expect saved().contains("Result:  the job exited with code 0") and printed() == ""
+}
+
+// Runs lidwatch, and does something else once the laptop has been awake for `time`.
+fn lidwatch_and(
+  arguments: Str,
+  incidents: [Incident],
+  time: Duration,
+  meanwhile: concurrent fn(),
+) -> u8 {
+  tasks.all(
+    () => lidwatch(arguments, incidents),
+    () => {
+      _ = tasks.sleep(time)
+      meanwhile()
+    },
+  ).0
+}
+
+test "the saved report is kept up to date, in case the battery dies" {
+  (time, expected) = each((12s, "asleep for 3h"), (73s, "awake for 1m"))
+  night = [Incident { at: 10.5s, asleep: 3h }]
+  _ = lidwatch_and("--report report maps", night, time, () => {
+    Fs.files["seen"] = Fs.files["report"]
+  })
+
+  seen = io.read_text("seen")
+  expect seen.contains("the run wasn't over") and seen.contains(expected)
+}
+
+test "if the report's folder disappears, the job goes on and the report is printed" {
+  io.make_folders("card")
+  code = lidwatch_and("--report card/report maps", [], 10s, () => {
+    io.remove_tree("card") catch e { panic("{e}") }
+  })
+
+  expect code == 125 and printed().contains("Result:  the job exited with code 0")
+  expect printed().count("couldn't save the report") == 1
+}
+
+test "a report that can't be saved starts nothing" {
+  expect lidwatch("--report absent/report maps") == 125
+  expect Exec.calls.is_empty()
 }

@@ -19,6 +19,7 @@ pub data Options {
   after_sleep: List<SleepRule>,  // what to do after a sleep at least this long, such as 30m=restart
   refresh_signal: RefreshSignal = :hup,  // the signal that refreshes the job
   grace: Length = 10s,  // the awake time that the job has to quit before it's killed
+  report: cli.File?,  // keep the report in this file, and don't print it
   program: cli.Setting,
   arguments: cli.Rest,
 }
@@ -30,6 +31,7 @@ pub Options is cli.Cli {
   after_sleep as "--after-sleep LENGTH=ACTION"
   refresh_signal as "--refresh-signal"
   grace as "--grace LENGTH"
+  report as "--report FILE"
   program as "PROGRAM"
   arguments as "ARGUMENT"
 }

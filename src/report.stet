@@ -8,15 +8,18 @@ import ./outcome { JobEnd, Outcome }
 import ./rules { Rule }
 import ./timeline { Timeline }
 
+const unfinished = "the run wasn't over when this was saved"
+
 pub data Report { job: read Job, timeline: read Timeline, journal: [Entry], here: read Zone }
 
-pub fn Report.render(self, ending: Outcome) -> Text {
+// `ending` is none while the run goes on.
+pub fn Report.render(self, ending: Outcome?) -> Text {
   elapsed = stopwatch(@timeline.elapsed())
   awake = stopwatch(@timeline.total(:awake))
   asleep = stopwatch(@timeline.total(:asleep))
   summary: List<List<Text>> = [
     ["Job:", ([@job.program] + @job.arguments).join(" ")],
-    ["Result:", @describe_outcome(ending)],
+    ["Result:", if ending is some(known) { @describe_outcome(known) } else { unfinished }],
     ["Time:", "{elapsed} elapsed, {awake} awake, {asleep} asleep"],
   ]
 
@@ -63,6 +66,7 @@ fn Report.describe(self, event: Event) -> Text {
     :sent(signal) => "sent the job {signal_name(signal)}"
     :not_sent(signal, cause) => "couldn't send the job {signal_name(signal)}: {cause}"
     :ended(end) => describe_end(end)
+    :not_saved(cause) => "couldn't save the report: {cause}"
   }
 }
 

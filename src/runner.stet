@@ -8,6 +8,7 @@ import ./clocks
 import ./job { Job }
 import ./outcome { Outcome, StartFailure }
 import ./report { Report }
+import ./report_file { ReportFile }
 import ./rules { Rule }
 import ./supervisor { Look, Supervisor }
 
@@ -17,11 +18,15 @@ pub data Plan { job: Job, rules: List<Rule>, refresh_signal: unix.SignalKind, he
 pub const caught_signals: List<unix.SignalKind> = [:int, :term, :hup, :quit, :tstp]
 
 // It prints nothing, since a reader who stalled would then hold up the limits.
-pub type Runner { plan: Plan, supervisor: Supervisor }
+pub type Runner { plan: Plan, supervisor: Supervisor, file: ReportFile? }
 
 // The limits count from this call.
-pub fn Runner.new(plan: Plan) -> Runner {
-  Runner { plan, supervisor: Supervisor.new(clocks.read(), plan.rules, plan.job.grace) }
+pub fn Runner.new(plan: Plan, report_path: Path?) -> Runner {
+  Runner {
+    plan,
+    supervisor: Supervisor.new(clocks.read(), plan.rules, plan.job.grace),
+    file: report_path.map(path => ReportFile.new(path)),
+  }
 }
 
 pub fn Runner.run(edit self, signals: sockets.SignalQueue) -> Outcome {
@@ -35,6 +40,7 @@ pub fn Runner.run(edit self, signals: sockets.SignalQueue) -> Outcome {
 // Follows one copy of the job until it has ended. Returns none if it's to be started again.
 fn Runner.follow(edit self, child: exec.Child, signals: sockets.SignalQueue) -> Outcome? {
   loop {
+    @keep_report_current()
     patience = @supervisor.patience()
     (ended, received) =
       tasks.race(() => job.wait_for_end(child), () => signals.next(wait: patience))
@@ -65,11 +71,27 @@ fn Runner.send(edit self, child: exec.Child, signal: unix.SignalKind, to_group: 
   }
 }
 
-pub fn Runner.report(self, ending: Outcome) -> Text {
+pub fn Runner.report(self, ending: Outcome?) -> Text {
   Report {
     job: @plan.job,
     timeline: @supervisor.timeline,
     journal: @supervisor.journal,
     here: @plan.here,
   }.render(ending)
+}
+
+// Does nothing if no file was asked for.
+pub fn Runner.save_report(edit self, ending: Outcome?) {
+  text = @report(ending)
+  if edit @file is some(file) { file.save(@supervisor, text) }
+}
+
+// A full disk is no reason to abandon the job, so a failure is only noted, once for each outage.
+fn Runner.keep_report_current(edit self) {
+  file = @file else return
+  if not file.is_behind(@supervisor) { return }
+  was_failing = file.has_failed
+  @save_report(none) catch e {
+    if not was_failing { @supervisor.note(:not_saved("{e.reason}")) }
+  }
 }

@@ -70,13 +70,25 @@ expect_exit 0 --awake 1s=restart --grace 1s sh locker
 
 # SIGTERM is passed on to the job, and then ends lidwatch.
 rm ready
-"$PROGRAM" --awake 60s sh tidy > out 2> err &
+"$PROGRAM" --awake 60s --report report sh tidy > out 2> err &
 until [ -e ready ]; do sleep 0.1; done
 kill $!
 code=0
 wait $! || code=$?
 [ "$code" = 143 ]
 expect_text out tidied
+expect_text report 'stopped, because lidwatch received SIGTERM'
+
+# If lidwatch is killed outright, the job goes with it, and the saved report says it's unfinished.
+"$PROGRAM" --awake 60s --report report sh -c 'exec 9> lock; flock 9; touch locked; sleep 60' &
+until [ -e locked ]; do sleep 0.1; done
+kill -KILL $!
+flock -w 20 lock true
+expect_text report "the run wasn't over"
+
+# A calendar limit passes by the real calendar.
+expect_exit 124 --calendar "$(date -u -d '3 seconds' +%FT%TZ)" sleep 60
+expect_text err 'stopped, because the calendar limit'
 
 expect_exit 0 --help
 expect_text out usage
