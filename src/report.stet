@@ -6,7 +6,7 @@ import ./job { Job }
 import ./journal { Entry, Event }
 import ./outcome { JobEnd, Outcome }
 import ./rules { Rule }
-import ./timeline { Timeline }
+import ./timeline { Span, State, Timeline }
 
 const unfinished = "the run wasn't over when this was saved"
 
@@ -15,8 +15,8 @@ pub data Report { job: read Job, timeline: read Timeline, journal: [Entry], here
 // `ending` is none while the run goes on.
 pub fn Report.render(self, ending: Outcome?) -> Text {
   elapsed = stopwatch(@timeline.elapsed())
-  awake = stopwatch(@timeline.total(:awake))
-  asleep = stopwatch(@timeline.total(:asleep))
+  awake = stopwatch(@total(:awake))
+  asleep = stopwatch(@total(:asleep))
   summary: List<List<Text>> = [
     ["Job:", ([@job.program] + @job.arguments).join(" ")],
     ["Result:", if ending is some(known) { @describe_outcome(known) } else { unfinished }],
@@ -26,12 +26,19 @@ pub fn Report.render(self, ending: Outcome?) -> Text {
   unicode.format_table(summary, []) + "\n" + unicode.format_table(@rows(), [:right, :right])
 }
 
+fn Report.total(self, state: State) -> Duration {
+  var total = 0s
+  for span in @timeline.spans {
+    if span.state == state { total += shown_length(span) }
+  }
+
+  total
+}
+
 fn Report.rows(self) -> List<List<Text>> {
   var rows: List<List<Text>> = [["From", "To", "Calendar", "What happened"]], next_entry = 0
   for position, span in @timeline.spans {
-    // The ends are rounded first, so that the length agrees with the ones that are shown.
-    length = span.to.round_down(shown_step) - span.from.round_down(shown_step)
-    what = "{span.state.name} for {words(length)}"
+    what = "{span.state.name} for {words(shown_length(span))}"
     rows.push([stopwatch(span.from), stopwatch(span.to), @date(span.began), what])
 
     while @journal.get(next_entry) is some(entry) and entry.span == position {
@@ -93,6 +100,11 @@ fn signal_name(signal: unix.SignalKind) -> Text { "SIG{signal.name.upper_ascii()
 
 // Times are shown to a tenth of a second, which is also the shortest gap.
 const shown_step = 100ms
+
+// The ends are rounded first, so that the lengths and the totals that are shown add up.
+fn shown_length(span: Span) -> Duration {
+  span.to.round_down(shown_step) - span.from.round_down(shown_step)
+}
 
 // Returns a time such as 26:03:07.5.
 fn stopwatch(time: Duration) -> Text {

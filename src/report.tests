@@ -10,6 +10,14 @@ test "a job's name can't add a line to the report" {
     == 1
 }
 
+test "the totals add up, even for a sleep that's measured a microsecond short" {
+  var timeline = Timeline.new(morning())
+  timeline.advance(after(morning(), awake: 1.06s, asleep: 2h - 1us))
+  job = Job { program: "maps", arguments: [], grace: 1s }
+  text = Report { job, timeline, journal: [], here: Zone.new_utc() }.render(none)
+  expect text.contains("2:00:01.0 elapsed, 0:00:01.0 awake, 2:00:00.0 asleep")
+}
+
 data Step { awake_ms: u16, asleep_ms: u16, set_by_seconds: i32 }
 
 test "the printed spans take turns, and join up from zero to the end" (steps: List<Step>) {

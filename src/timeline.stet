@@ -33,15 +33,6 @@ pub fn Timeline.new(start: Reading) -> Timeline {
 
 pub fn Timeline.elapsed(self) -> Duration { @latest.elapsed_since(@first) }
 
-pub fn Timeline.total(self, state: State) -> Duration {
-  var total = 0s
-  for span in @spans {
-    if span.state == state { total += span.length() }
-  }
-
-  total
-}
-
 pub fn Timeline.advance(edit self, now: Reading) {
   require now.follows(@latest)
   claim @first == old @first and @latest == now

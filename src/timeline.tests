@@ -18,6 +18,10 @@ test "setting the calendar makes no gap" {
   expect timeline.spans == [Span { state: :awake, from: 0s, to: 1s, began: morning().calendar }]
 }
 
+fn Timeline.total(self, state: State) -> Duration {
+  @spans.filter(span => span.state == state).sum(span => span.length().micros()) * 1us
+}
+
 data Step { awake_ms: u16, asleep_seconds: u16, set_by_seconds: i32 }
 
 test "the totals are the time that was really spent awake and asleep" (steps: List<Step>) {
