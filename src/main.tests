@@ -259,3 +259,82 @@ test "a report that can't be saved starts nothing" {
   expect lidwatch("--report absent/report maps") == 125
   expect Exec.calls.is_empty()
 }
+
+// A model of a whole run, second by second, written from SPEC.md and README.md. The job ignores
+// every signal but SIGKILL, and has 3 seconds of grace.
+type Kind = awake | elapsed | calendar | after_sleep
+type Seconds = Int where 1 <= it <= 50
+type Strength = Int where 0 <= it <= 3
+type Jump = Int where -60 <= it <= 60
+data GivenRule { kind: Kind, seconds: Seconds, strength: Strength }
+type Second = quiet | sleep(Seconds) | set_calendar(Jump) | both(Seconds, Jump)
+
+const action_words = ["continue", "refresh", "restart", "stop"]
+
+fn GivenRule.argument(self) -> Text {
+  when = if @kind is :calendar { "08:00:{@seconds.zero_pad(2)}" } else { "{@seconds}s" }
+  "--{@kind.name.replace("_", "-")} {when}={action_words[@strength]}"
+}
+
+// Returns the seconds slept, and the seconds by which the calendar was set forward.
+fn Second.shifts(self) -> (Int, Int) {
+  match self {
+    :quiet => (0, 0)
+    :sleep(slept) => (slept, 0)
+    :set_calendar(jump) => (0, jump)
+    :both(slept, jump) => (slept, jump)
+  }
+}
+
+data Expected { signals: List<unix.SignalKind> = [], starts: Int = 1, awake: Int = 0 }
+
+fn model(given: [GivenRule], seconds: [Second]) -> Expected {
+  var run = Expected {}, elapsed = 0, calendar = 0, passed = Set<Int>()
+  var kill_at: Int? = none, is_stopping = false
+  loop {
+    (slept, jump) = (seconds.get(run.awake) else Second.quiet).shifts()
+    run.awake += 1
+    elapsed += 1 + slept
+    calendar += 1 + slept + jump
+
+    var strongest = 0
+    for at, rule in given {
+      applies = match rule.kind {
+        :awake => run.awake >= rule.seconds and passed.add(at)
+        :elapsed => elapsed >= rule.seconds and passed.add(at)
+        :calendar => calendar >= rule.seconds and passed.add(at)
+        :after_sleep => slept >= rule.seconds
+      }
+
+      if applies { strongest = max(strongest, rule.strength) }
+    }
+
+    if strongest == 3 { is_stopping = true }
+    if kill_at == run.awake {
+      run.signals.push(:kill)
+      if is_stopping { return run }
+      run.starts += 1
+      kill_at = none
+    } else if kill_at is none and strongest >= 2 {
+      run.signals.extend([:term, :cont])
+      kill_at = run.awake + 3
+    } else if kill_at is none and strongest == 1 {
+      run.signals.push(:hup)
+    }
+  }
+}
+
+test "a whole run agrees with the model" (drawn: List<GivenRule>, seconds: List<Second>) {
+  // The last rule makes sure that the run ends.
+  given = drawn + [GivenRule { kind: :awake, seconds: 50, strength: 3 }]
+  var incidents = List<Incident>()
+  for at, second in seconds {
+    (slept, jump) = second.shifts()
+    incidents.push(Incident { at: at * 1s + 0.5s, asleep: slept * 1s, set_by: jump * 1s })
+  }
+
+  expected = model(given, seconds)
+  arguments = given.map(rule => rule.argument()).join(" ")
+  expect timed("{arguments} --grace 3s stubborn", incidents) == (124, expected.awake * 1s)
+  expect Exec.signals == expected.signals and Exec.calls.size == expected.starts
+}
