@@ -42,3 +42,15 @@ test "the printed spans take turns, and join up from zero to the end" (steps: Li
   total_ms = steps.sum(step => Int(step.awake_ms) + step.asleep_ms)
   expect rows[rows.size - 1][1] == stopwatch(Duration.from_ms(total_ms))
 }
+
+test "years of sleeps are all laid out" {
+  var timeline = Timeline.new(morning())
+  for _ in 0..10_000 {
+    timeline.advance(after(timeline.latest, awake: 1h, asleep: 2h))
+  }
+
+  job = Job { program: "maps", arguments: [], grace: 1s }
+  text = Report { job, timeline, journal: [], here: Zone.new_utc() }.render(none)
+  expect text.contains("30000:00:00.0 elapsed, 10000:00:00.0 awake, 20000:00:00.0 asleep")
+  expect text.count("asleep for 2h\n") == 10_000
+}
