@@ -17,3 +17,23 @@ SPEC.md is a brief, so these were decided without the owner.
 4. The awake stretches and the gaps in the report cover the run, without overlap.
 5. A limit that has passed is never missed, and never acts twice.
 6. Two copies of my job never run at once, and a job that's been stopped is never started again.
+
+## Other rules
+- A calendar limit that has already passed is refused before the job starts, since the laptop's date
+  may be wrong. So is an unknown time zone.
+- A calendar limit becomes a fixed moment at the start. If summer time repeats it, it's the first
+  one still to come, and if summer time skips it, it moves forward with the clocks.
+- A sleep rule looks at each sleep by itself. Short sleeps don't add up, and a `continue` rule for
+  a long sleep doesn't cancel a stronger rule for a shorter one.
+- A job that ends by itself before lidwatch has acted keeps its own exit code, even if a limit has
+  just passed. One that was asked to quit never counts as a success, even if it exits with 0.
+- While the job is quitting, a refresh or another restart adds nothing, but a stop cancels the
+  restart.
+- A refresh goes to the job's first process alone. SIGTERM goes to its whole process group.
+- The job counts as running until its last process has gone. Those that it leaves behind get
+  SIGTERM, and are killed after the grace. If lidwatch is killed, they're all killed at once.
+- The job can't read from the terminal, and gets no open files but its three standard streams.
+- SIGINT, SIGTERM, SIGHUP and SIGQUIT stop the job as a limit would, and lidwatch then ends by that
+  signal. Ctrl-Z is ignored, since it would leave the job running without limits.
+- If the report's file can't be written at the start, the job isn't started. A later failure doesn't
+  disturb the job. If the last save fails, the report is printed and the exit code is 125.

@@ -1,3 +1,95 @@
 # lidwatch
 
-Supervises a job on a Linux laptop that often sleeps.
+Supervises a job on a Linux laptop that often sleeps. It compares three clocks to tell a sleep from
+a clock correction, holds the job to limits that each follow one clock, and reports every awake
+stretch and gap.
+
+Build it with `stet release -o out/lidwatch`. Then, with your own job in place of `./make-maps`:
+
+    out/lidwatch --awake 4h --after-sleep 2h=restart --elapsed 3h=refresh --calendar 06:00 ./make-maps north
+
+To see a limit pass without waiting for hours:
+
+    out/lidwatch --awake 2s sleep 60
+
+## Limits and rules
+
+| Option | Follows | During sleep | When the date is set |
+|-|-|-|-|
+| `--awake 4h` | the running clock | stands still | isn't affected |
+| `--elapsed 8h` | the uptime | goes on | isn't affected |
+| `--calendar 06:00` | the calendar | goes on | moves with it |
+
+A calendar time is `06:00` (the next one), `2027-01-08T06:00` (local) or
+`2027-01-08T06:00:00+08:00`. A limit counts from the start of the run, across restarts, and passes
+once. It stops the job, unless it names another action, as in `--elapsed 3h=refresh`.
+
+`--after-sleep 30m=restart` acts after every sleep of at least that length. With no such rule the
+job just continues. All four options can be repeated. Of the rules that come due together, only the
+strongest action is taken. From weakest to strongest:
+
+| Action | What it does |
+|-|-|
+| `continue` | Only notes it in the report. |
+| `refresh` | Sends SIGHUP, or `--refresh-signal usr1` or `usr2`. The job has to handle it, or it will die. |
+| `restart` | Ends the job as `stop` does, and starts it again. |
+| `stop` | Sends SIGTERM, and SIGKILL after 10s of awake time, or `--grace LENGTH`. |
+
+The job's output passes through. Its input is empty, since a restart couldn't replay it, so write
+`sh -c './make-maps < fields'` to give it some.
+
+The exit code is the job's own, or 128 plus the signal that ended it. Otherwise it's 124 if a limit
+or a rule stopped the job, 125 if lidwatch itself failed or was given a wrong option, 126 if the job
+couldn't be run, and 127 if it wasn't found.
+
+## The report
+
+It's printed on standard error at the end. With `--report FILE` it's kept in that file instead, and
+saved after each event and each awake minute, so there's one to read even if the battery dies.
+
+    Job:     maps north
+    Result:  stopped, because the calendar limit of 2027-01-08 06:00:00 UTC passed
+    Time:    23:45:01.0 elapsed, 1:30:01.0 awake, 22:15:00.0 asleep
+
+          From          To  Calendar                 What happened
+     0:00:00.0   0:40:00.5  2027-01-07 08:00:00 UTC  awake for 40m 0.5s
+     0:00:00.0              2027-01-07 08:00:00 UTC    started the job
+     0:40:00.5   0:55:00.5  2027-01-07 08:40:00 UTC  asleep for 15m
+     0:55:00.5   1:25:00.5  2027-01-07 08:55:00 UTC  awake for 30m
+     1:05:01.0              2027-01-07 08:58:01 UTC    the calendar was set back by 7m
+     1:25:00.5   6:25:00.5  2027-01-07 09:18:00 UTC  asleep for 5h
+     6:25:00.5   6:45:00.5  2027-01-07 14:18:00 UTC  awake for 20m
+     6:25:01.0              2027-01-07 14:18:01 UTC    the elapsed limit of 3h passed: refresh (outranked)
+     6:25:01.0              2027-01-07 14:18:01 UTC    the laptop slept for 2h or more: restart
+     6:25:01.0              2027-01-07 14:18:01 UTC    sent the job SIGTERM
+     6:25:01.0              2027-01-07 14:18:01 UTC    the job was ended by SIGTERM
+     6:25:01.0              2027-01-07 14:18:01 UTC    started the job
+     6:45:00.5  23:45:00.5  2027-01-07 14:38:00 UTC  asleep for 17h
+    23:45:00.5  23:45:01.0  2027-01-08 07:38:00 UTC  awake for 0.5s
+    23:45:01.0              2027-01-08 07:38:01 UTC    the calendar limit of 2027-01-08 06:00:00 UTC passed: stop
+    23:45:01.0              2027-01-08 07:38:01 UTC    the laptop slept for 2h or more: restart (outranked)
+    23:45:01.0              2027-01-08 07:38:01 UTC    sent the job SIGTERM
+    23:45:01.0              2027-01-08 07:38:01 UTC    the job was ended by SIGTERM
+
+The clocks are read once a second, so an action can come up to a second after waking. A gap's length
+is measured, but its place is only known to half a second. Sleeps within the same second count as
+one. A sleep or a correction of under 0.1s isn't listed, and triggers no sleep rule.
+
+## What's proved
+
+For any readings of the clocks, it's proved of lidwatch's decisions that:
+
+- Sleep uses up neither an awake-time allowance nor the grace before SIGKILL.
+- Setting the calendar changes no decision in a run that has no calendar limit, and never changes
+  when an awake or elapsed limit is due. Sleeps and corrections of 0.1s or more are told apart, and
+  measured exactly.
+- A running job gets the strongest action that's due, and no other. A limit stays in force until it
+  passes, and passes only once.
+- A restart is only ordered once the job has ended, and never after a stop.
+- Each instant of the run is in exactly one awake stretch or gap.
+
+Reading the clocks and the options, waking on time, carrying out the decisions, ending all of the
+job's processes, and printing and saving the report are only tested. The tests compare whole
+simulated runs with a model, and run the built program on real processes, with the kernel's clock
+readings shifted as a sleep would shift them. None really suspends a machine. That the running clock
+and the uptime never go back is checked on every reading.
