@@ -18,6 +18,15 @@ pub fn Outcome.exit_code(self) -> u8 {
   // Only a job that succeeded by itself counts as a success.
   claim (result == 0) == (self is :ended(:exited(0)))
 
+  // These are the codes that README.md gives.
+  claim if self is :ended(:exited(code)) { result == code }
+  claim if self is :ended(:killed(number)) { result == 128 + number }
+  claim if self is :interrupted(signal) { result == 128 + signal.number }
+  claim if self is :stopped(_) { result == 124 }
+  claim if self is :not_started(why) {
+    result == if why is :missing { 127 } else { 126 }
+  }
+
   match self {
     :ended(:exited(code)) => code
     :ended(:killed(signal)) => u8(128 + signal)

@@ -31,11 +31,11 @@ pub type Supervisor {
   verdict: Outcome? = none,
 }
   claim @verdict is none or @job is not :running
-  claim @verdict is not some(:ended(_))
+  claim @verdict is none | some(:stopped(_) | :interrupted(_))
 
 pub fn Supervisor.new(start: Reading, all_rules: [Rule], grace: Duration) -> Supervisor {
   claim result.timeline.first == start and result.pending == all_rules and result.grace == grace
-  claim result.job is :running
+  claim result.job is :running and result.verdict is none
 
   Supervisor { timeline: Timeline.new(start), pending: copy all_rules, grace }
 }
@@ -91,6 +91,21 @@ spec fn Supervisor.is_called_for(self, action: Action, now: Reading) -> Bool {
   any rule in @pending { rule.action == action and rule.is_due(@progress_at(now)) }
 }
 
+// Whether `reason` is why the run has to end, once this look is taken in. A signal comes before any
+// rule, and a stop that's under way before a new one. It's none if nothing calls for a stop.
+spec fn Supervisor.is_reason_to_end(self, reason: Outcome?, look: Look) -> Bool {
+  if look.interrupt is some(signal) {
+    return reason is some(:interrupted(named)) and named == signal
+  }
+
+  if @verdict is not none { return reason == @verdict }
+  if not @is_called_for(:stop, look.now) { return reason is none }
+  reason is some(:stopped(rule))
+    and rule.action is :stop
+    and @pending.has(rule)
+    and rule.is_due(@progress_at(look.now))
+}
+
 pub fn Supervisor.decide(edit self, look: Look) -> Order {
   require look.now.follows(@timeline.latest)
   spec before = old self
@@ -133,6 +148,18 @@ pub fn Supervisor.decide(edit self, look: Look) -> Order {
 
   // A job that had to be stopped never counts as having ended by itself.
   claim if result is :finish(:ended(end)) { before.job is :running and look.ended == end }
+
+  // A job that ended before anything was done to it keeps its own end, even if a limit has just
+  // passed. Any other run finishes with the reason that it was stopped for.
+  claim if result is :finish(ending) {
+    if before.job is :running and look.interrupt is none {
+      ending is :ended(end) and look.ended == end
+    } else {
+      before.is_reason_to_end(ending, look)
+    }
+  }
+
+  claim if result is not :finish(_) { before.is_reason_to_end(@verdict, look) }
 
   // Limits stay as they were set, even across a restart, until they pass.
   claim @timeline.first == before.timeline.first and @timeline.latest == look.now

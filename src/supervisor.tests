@@ -11,8 +11,9 @@ fn Supervisor.pass(
   awake: Duration = 1s,
   asleep: Duration = 0s,
   ended: JobEnd? = none,
+  interrupt: unix.SignalKind? = none,
 ) -> Order {
-  @decide(Look { now: after(@timeline.latest, awake, asleep), ended })
+  @decide(Look { now: after(@timeline.latest, awake, asleep), ended, interrupt })
 }
 
 test "the longer the sleep, the stronger the one action" {
@@ -52,6 +53,23 @@ test "a job that ends on waking is started again only if it failed and a restart
     var supervisor = with_every_action()
     expect supervisor.pass(asleep: asleep, ended: :exited(u8(code))) == order
   }
+}
+
+test "a run is put down to the limit that stopped it, and not to one that passed later" {
+  later = Rule { trigger: :awake(5s), action: :stop }
+  var supervisor = Supervisor.new(morning(), [later, deadline], 10s)
+  expect supervisor.pass(asleep: 9h) == :ask_to_quit
+  expect supervisor.pass(awake: 5s, ended: :exited(0)) == :finish(:stopped(deadline))
+}
+
+test "the last signal names the outcome, even if a limit passed or the job ended with it" {
+  var supervisor = with_every_action()
+  expect supervisor.pass(asleep: 9h, interrupt: :int) == :ask_to_quit
+  expect supervisor.pass(interrupt: :term) == :wait
+  expect supervisor.pass(ended: :exited(0)) == :finish(:interrupted(:term))
+
+  supervisor = with_every_action()
+  expect supervisor.pass(ended: :exited(0), interrupt: :hup) == :finish(:interrupted(:hup))
 }
 
 test "the next look comes within a second, and no later than the nearest limit" {
