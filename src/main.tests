@@ -255,6 +255,14 @@ test "if the report's folder disappears, the job goes on and the report is print
   expect printed().count("couldn't save the report") == 1
 }
 
+test "a slow save isn't added to the wait, and a limit that passes during it acts as it ends" {
+  // The third sync belongs to the save that follows the job's start.
+  (fault, stopped_at) =
+    each(("slow(Disk.sync_yielding, 3, 700ms)", 1s), ("slow(Disk.sync_yielding, 3, 5s)", 5s))
+  expect simulate(replay: fault, () => timed("--report report --awake 1s maps"))
+    == (124, stopped_at)
+}
+
 test "a report that can't be saved starts nothing" {
   expect lidwatch("--report absent/report maps") == 125
   expect Exec.calls.is_empty()

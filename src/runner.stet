@@ -41,7 +41,9 @@ pub fn Runner.run(edit self, signals: sockets.SignalQueue) -> Outcome {
 fn Runner.follow(edit self, child: exec.Child, signals: sockets.SignalQueue) -> Outcome? {
   loop {
     @keep_report_current()
-    patience = @supervisor.patience()
+
+    // Starting the job or saving the report may have taken a while since the last look.
+    patience = @supervisor.patience(clocks.read())
     (ended, received) =
       tasks.race(() => job.wait_for_end(child), () => signals.next(wait: patience))
     interrupt = if received is some(:tstp) { none } else { received }

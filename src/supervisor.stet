@@ -40,16 +40,16 @@ pub fn Supervisor.new(start: Reading, all_rules: [Rule], grace: Duration) -> Sup
   Supervisor { timeline: Timeline.new(start), pending: copy all_rules, grace }
 }
 
-// Returns how long to wait for the next look, unless the job ends or a signal comes first.
-pub fn Supervisor.patience(self) -> Duration {
-  now = @timeline.latest
-  var shortest = look_every
+// Returns how long to wait from `now` for the next look, unless the job ends or a signal comes
+// first. It's zero if that look is overdue, as it may be after a slow save.
+pub fn Supervisor.patience(self, now: Reading) -> Duration {
+  var shortest = look_every - now.awake_since(@timeline.latest)
   for rule in @pending {
     if rule.time_left(@timeline.first, now) is some(left) { shortest = min(shortest, left) }
   }
 
   if @job is :quitting(since) { shortest = min(shortest, @grace - (now.running - since)) }
-  shortest
+  max(shortest, 0s)
 }
 
 // Adds an event to the journal, dated by the latest look.

@@ -37,7 +37,7 @@ test "sleep uses none of the grace, and the job is killed only once" {
   var supervisor = with_every_action()
   expect supervisor.pass(asleep: 3h) == :ask_to_quit
   expect supervisor.pass(awake: 9.75s, asleep: 3h) == :wait
-  expect supervisor.patience() == 250ms
+  expect supervisor.patience(supervisor.timeline.latest) == 250ms
   expect supervisor.pass(awake: 250ms) == :kill
   expect supervisor.pass() == :wait
   expect supervisor.pass(ended: :killed(9)) == :start_again
@@ -74,7 +74,9 @@ test "the last signal names the outcome, even if a limit passed or the job ended
 
 test "the next look comes within a second, and no later than the nearest limit" {
   var supervisor = with_every_action()
-  expect supervisor.patience() == 1s
+  expect supervisor.patience(morning()) == 1s
+  expect supervisor.patience(after(morning(), awake: 400ms)) == 600ms
+  expect supervisor.patience(after(morning(), asleep: 9h)) == 0s
   expect supervisor.pass(awake: 8h - 300ms) == :wait
-  expect supervisor.patience() == 300ms
+  expect supervisor.patience(supervisor.timeline.latest) == 300ms
 }
