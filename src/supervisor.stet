@@ -40,9 +40,35 @@ pub fn Supervisor.new(start: Reading, all_rules: [Rule], grace: Duration) -> Sup
   Supervisor { timeline: Timeline.new(start), pending: copy all_rules, grace }
 }
 
+// Whether a look is called for at `wait` after `now`, if the laptop stays awake and nobody sets the
+// date: a second has gone by since the last one, or a limit has passed, or the grace is over.
+spec fn Supervisor.needs_a_look(self, now: Reading, wait: Duration) -> Bool {
+  running = now.running.micros() + wait.micros()
+  uptime = now.uptime.micros() + wait.micros()
+  running - @timeline.latest.running.micros() >= 1_000_000
+    or (@job is :quitting(since) and running - since.micros() >= @grace.micros())
+    or any rule in @pending {
+      match rule.trigger {
+        :awake(allowance) => running - @timeline.first.running.micros() >= allowance.micros()
+        :elapsed(allowance) => uptime - @timeline.first.uptime.micros() >= allowance.micros()
+        :calendar(deadline) => wait >= deadline - now.calendar
+        :sleep(_) => false
+      }
+    }
+}
+
 // Returns how long to wait from `now` for the next look, unless the job ends or a signal comes
 // first. It's zero if that look is overdue, as it may be after a slow save.
 pub fn Supervisor.patience(self, now: Reading) -> Duration {
+  require now.follows(@timeline.latest)
+  claim 0s <= result <= 1s
+
+  // The wait ends at the first instant that calls for a look.
+  claim @needs_a_look(now, result)
+  claim every wait: Duration {
+    if 0s <= wait < result { not @needs_a_look(now, wait) }
+  }
+
   var shortest = look_every - now.awake_since(@timeline.latest)
   for rule in @pending {
     if rule.time_left(@timeline.first, now) is some(left) { shortest = min(shortest, left) }
@@ -232,4 +258,29 @@ pub fn calendar_moves_no_other_limit(supervisor: Supervisor, look: Look, date: M
   as_it_was.decide(look)
       == corrected.decide(Look { ..look, now: Reading { ..look.now, calendar: date } })
     and as_it_was.pending == corrected.pending
+}
+
+// The wait is never what makes lidwatch late: at any instant before it's over, no rule is due and
+// there's nothing to do.
+pub fn nothing_is_missed_while_waiting(supervisor: Supervisor, later: Reading) -> Bool {
+  spec latest = supervisor.timeline.latest
+  spec waited = later.running - latest.running
+  proved require later.uptime - latest.uptime == waited
+    and later.calendar - latest.calendar == waited
+  proved require 0s <= waited < supervisor.patience(latest)
+  claim result
+
+  prove not supervisor.needs_a_look(latest, waited)
+  prove every rule in supervisor.pending { not rule.is_due(supervisor.progress_at(later)) }
+  var early = copy supervisor
+  early.decide(Look { now: later }) is :wait and early.pending == supervisor.pending
+}
+
+// A look deals with all that's overdue, so lidwatch can't spin and drain the battery.
+pub fn every_look_leaves_time_to_wait(take supervisor: Supervisor, look: Look) -> Bool {
+  require look.now.follows(supervisor.timeline.latest) and supervisor.grace > 0s
+  claim result
+
+  _ = supervisor.decide(look)
+  supervisor.patience(look.now) > 0s
 }
