@@ -35,6 +35,7 @@ pub type Supervisor {
 
 pub fn Supervisor.new(start: Reading, all_rules: [Rule], grace: Duration) -> Supervisor {
   claim result.timeline.first == start and result.pending == all_rules and result.grace == grace
+  claim result.timeline.latest == start and result.timeline.spans.size == 1
   claim result.job is :running and result.verdict is none
 
   Supervisor { timeline: Timeline.new(start), pending: copy all_rules, grace }
@@ -186,6 +187,9 @@ pub fn Supervisor.decide(edit self, look: Look) -> Order {
   }
 
   claim if result is not :finish(_) { before.is_reason_to_end(@verdict, look) }
+
+  // Whatever the order, the timeline gains the time since the last look, with any sleep as a gap.
+  claim @timeline.extends(before.timeline, look.now)
 
   // Limits stay as they were set, even across a restart, until they pass.
   claim @timeline.first == before.timeline.first and @timeline.latest == look.now

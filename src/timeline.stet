@@ -25,7 +25,7 @@ pub type Timeline {
   claim @spans.size > 0 and @spans[@spans.size - 1].state == :awake
 
 pub fn Timeline.new(start: Reading) -> Timeline {
-  claim result.first == start and result.latest == start
+  claim result.first == start and result.latest == start and result.spans.size == 1
 
   span = Span { state: :awake, from: 0s, to: 0s, began: start.calendar }
   Timeline { first: start, latest: start, spans: [span] }
@@ -33,19 +33,30 @@ pub fn Timeline.new(start: Reading) -> Timeline {
 
 pub fn Timeline.elapsed(self) -> Duration { @latest.elapsed_since(@first) }
 
-pub fn Timeline.advance(edit self, now: Reading) {
-  require now.follows(@latest)
-  claim @first == old @first and @latest == now
-
-  // A sleep adds one gap of exactly its length, and nothing else adds any.
-  claim match now.sleep_since(old @latest) {
-    some(sleep) => @spans.size == (old @spans).size + 2
-      and @spans[@spans.size - 2].state == :asleep
-      and @spans[@spans.size - 2].length() == sleep
-    none => @spans.size == (old @spans).size
+// Whether this is `earlier`, brought up to `now`. A sleep adds one gap of exactly its length, and
+// nothing else adds any. What was already there stays, except that the last stretch may grow.
+pub spec fn Timeline.extends(self, earlier: Timeline, now: Reading) -> Bool {
+  last = earlier.spans.size - 1
+  unseen = (now.uptime - earlier.latest.uptime) - (now.running - earlier.latest.running)
+  has_the_gap = if unseen >= 100ms {
+    @spans.size == earlier.spans.size + 2
+      and @spans[last + 1].state == :asleep
+      and @spans[last + 1].length() == unseen
+  } else {
+    @spans.size == earlier.spans.size
   }
 
-  claim every at in 0..(old @spans).size - 1 { @spans[at] == (old @spans)[at] }
+  @first == earlier.first
+    and @latest == now
+    and has_the_gap
+    and @spans[last] == Span { ..earlier.spans[last], to: @spans[last].to }
+    and @spans[last].to >= earlier.spans[last].to
+    and every at in 0..last { @spans[at] == earlier.spans[at] }
+}
+
+pub fn Timeline.advance(edit self, now: Reading) {
+  require now.follows(@latest)
+  claim @extends(old self, now)
 
   current = @spans.size - 1
   end = now.elapsed_since(@first)
