@@ -29,6 +29,9 @@ SPEC.md is a brief, so these were decided without the owner.
   just passed. One that was asked to quit never counts as a success, even if it exits with 0.
 - While the job is quitting, a refresh or another restart adds nothing, but a stop cancels the
   restart.
+- The report marks a rule "(outranked)" only if a stronger action was taken or under way. So when
+  the job has just ended by itself, none is marked, unless the job is started again or a stop keeps
+  it from being.
 - A refresh goes to the job's first process alone. SIGTERM goes to its whole process group.
 - The job counts as running until its last process has gone. Those that it leaves behind get
   SIGTERM, and are killed after the grace. If lidwatch is killed, they're all killed at once.

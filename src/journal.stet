@@ -7,7 +7,7 @@ pub type Event =
   | started
   | corrected(Duration)  // The calendar was set forward by this much.
   | came_due(Rule)
-  | outranked(Rule)  // It came due, but a stronger action was due too, or under way.
+  | outranked(Rule)  // It came due, but a stronger action was taken, or was under way.
   | interrupted(unix.SignalKind)
   | sent(unix.SignalKind)
   | not_sent(unix.SignalKind, Text)

@@ -90,7 +90,7 @@ fn Supervisor.note_what_was_seen(
   look: Look,
   previous: Reading,
   due: [Rule],
-  strongest: Action,
+  taken: Action,
 ) {
   under_way: Action = if @verdict is not none or look.interrupt is not none {
     :stop
@@ -102,7 +102,7 @@ fn Supervisor.note_what_was_seen(
 
   if look.now.correction_since(previous) is some(jump) { @note(:corrected(jump)) }
   for rule in due {
-    is_outranked = rule.action.strength < max(strongest.strength, under_way.strength)
+    is_outranked = rule.action.strength < max(taken.strength, under_way.strength)
     @note(if is_outranked { :outranked(rule) } else { :came_due(rule) })
   }
 
@@ -203,7 +203,17 @@ pub fn Supervisor.decide(edit self, look: Look) -> Order {
   due = rules.take_due(edit @pending, progress)
   chosen = rules.strongest(due)
   action = chosen?.action else :carry_on
-  @note_what_was_seen(look, progress.previous, due, action)
+
+  // Nothing more can be done to a job that has ended by itself, but to restart one that failed.
+  is_past_acting_on = @job is :running
+    and look.ended is some(end)
+    and (end == :exited(0) or not due.any(rule => rule.action is :restart))
+  @note_what_was_seen(
+    look,
+    progress.previous,
+    due,
+    if is_past_acting_on { :carry_on } else { action },
+  )
 
   if look.ended is some(end) and @job is :running and look.interrupt is none {
     // The job resumes before this look, and may fail at once because of the sleep.

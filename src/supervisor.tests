@@ -55,6 +55,25 @@ test "a job that ends on waking is started again only if it failed and a restart
   }
 }
 
+fn Supervisor.outranked(self) -> List<Rule> {
+  @journal.filter_map(entry => if entry.event is :outranked(rule) { some(rule) } else { none })
+}
+
+test "when the job ends on waking, a rule is only outranked by an action that had an effect" {
+  cases: List<(Duration, u8, List<Rule>)> = [
+    (3h, 0, []),
+    (9h, 0, []),
+    (3h, 1, [nap]),         // The job is started again.
+    (9h, 1, [nap, stale]),  // The deadline keeps it from being started again.
+  ]
+
+  for (asleep, code, outranked) in cases {
+    var supervisor = with_every_action()
+    _ = supervisor.pass(asleep: asleep, ended: :exited(code))
+    expect supervisor.outranked() == outranked
+  }
+}
+
 test "a run is put down to the limit that stopped it, and not to one that passed later" {
   later = Rule { trigger: :awake(5s), action: :stop }
   var supervisor = Supervisor.new(morning(), [later, deadline], 10s)
