@@ -36,7 +36,7 @@ pub type Supervisor {
 pub fn Supervisor.new(start: Reading, all_rules: [Rule], grace: Duration) -> Supervisor {
   claim result.timeline.first == start and result.pending == all_rules and result.grace == grace
   claim result.timeline.latest == start and result.timeline.spans.size == 1
-  claim result.job is :running and result.verdict is none
+  claim result.job is :running and result.verdict is none and result.journal.is_empty()
 
   Supervisor { timeline: Timeline.new(start), pending: copy all_rules, grace }
 }
@@ -79,8 +79,47 @@ pub fn Supervisor.patience(self, now: Reading) -> Duration {
   max(shortest, 0s)
 }
 
+spec fn Supervisor.dated(self, event: Event) -> Entry {
+  at = @timeline.latest.uptime - @timeline.first.uptime
+  Entry { span: @timeline.spans.size - 1, at, calendar: @timeline.latest.calendar, event }
+}
+
+// What a look adds to the journal. Each rule that came due is there once, and is outranked if it's
+// weaker than `in_effect`.
+spec fn events_of(look: Look, previous: Reading, due: [Rule], in_effect: Action) -> [Event] {
+  corrected: [Event] = if look.now.correction_since(previous) is some(jump) {
+    [:corrected(jump)]
+  } else {
+    []
+  }
+
+  interrupted: [Event] = if look.interrupt is some(signal) { [:interrupted(signal)] } else { [] }
+  ended: [Event] = if look.ended is some(end) { [:ended(end)] } else { [] }
+  corrected + due.map(rule => event_of(rule, in_effect)) + interrupted + ended
+}
+
+spec fn event_of(rule: Rule, in_effect: Action) -> Event {
+  if rule.action.strength < in_effect.strength { :outranked(rule) } else { :came_due(rule) }
+}
+
+// The action that was taken or is under way, judged by the order that was given and the state that
+// it left. A stop has had an effect on a job that ended by itself only if it `denied_a_restart`.
+spec fn Supervisor.action_in_effect(self, order: Order, denied_a_restart: Bool) -> Action {
+  match order {
+    :finish(:ended(_)) => if denied_a_restart { :stop } else { :carry_on }
+    :finish(_) => :stop
+    :start_again => :restart
+    :refresh => :refresh
+    :wait | :ask_to_quit | :kill if @verdict is not none => :stop
+    :wait | :ask_to_quit | :kill => if @job is :running { :carry_on } else { :restart }
+  }
+}
+
 // Adds an event to the journal, dated by the latest look.
 pub fn Supervisor.note(edit self, take event: Event) {
+  claim @journal == old @journal + [@dated(old event)]
+  claim identical(self, Supervisor { ..old self, journal: @journal })
+
   span = @timeline.spans.size - 1
   @journal.push(Entry { span, at: @timeline.elapsed(), calendar: @timeline.latest.calendar, event })
 }
@@ -90,19 +129,20 @@ fn Supervisor.note_what_was_seen(
   look: Look,
   previous: Reading,
   due: [Rule],
-  taken: Action,
+  in_effect: Action,
 ) {
-  under_way: Action = if @verdict is not none or look.interrupt is not none {
-    :stop
-  } else if @job is :running {
-    :carry_on
-  } else {
-    :restart
-  }
+  claim @journal
+    == old @journal + events_of(look, previous, due, in_effect).map(event => @dated(event))
+  claim identical(self, Supervisor { ..old self, journal: @journal })
 
   if look.now.correction_since(previous) is some(jump) { @note(:corrected(jump)) }
-  for rule in due {
-    is_outranked = rule.action.strength < max(taken.strength, under_way.strength)
+  spec earlier = @journal
+  for at, rule in due {
+    invariant identical(self, Supervisor { ..old self, journal: @journal })
+    invariant @journal
+      == earlier + due[..at].map(done => (old self).dated(event_of(done, in_effect)))
+
+    is_outranked = rule.action.strength < in_effect.strength
     @note(if is_outranked { :outranked(rule) } else { :came_due(rule) })
   }
 
@@ -110,8 +150,25 @@ fn Supervisor.note_what_was_seen(
   if look.ended is some(end) { @note(:ended(end)) }
 }
 
+// Returns the action that's about to be taken or is under way, given the strongest that's `due`.
+fn Supervisor.prevailing_action(self, look: Look, due: [Rule], strongest: Action) -> Action {
+  if @verdict is not none or look.interrupt is not none { return :stop }
+  if @job is not :running {
+    return if strongest is :stop { :stop } else { :restart }
+  }
+
+  // Nothing more can be done to a job that has ended by itself, but to restart one that failed.
+  is_past_acting_on =
+    look.ended is some(end) and (end == :exited(0) or not due.any(rule => rule.action is :restart))
+  if is_past_acting_on { :carry_on } else { strongest }
+}
+
 spec fn Supervisor.progress_at(self, now: Reading) -> Progress {
   Progress { start: @timeline.first, previous: @timeline.latest, now }
+}
+
+spec fn Supervisor.due_at(self, now: Reading) -> [Rule] {
+  @pending.filter(rule => rule.is_due(@progress_at(now)))
 }
 
 spec fn Supervisor.is_called_for(self, action: Action, now: Reading) -> Bool {
@@ -131,6 +188,7 @@ spec fn Supervisor.is_reason_to_end(self, reason: Outcome?, look: Look) -> Bool 
     and rule.action is :stop
     and @pending.has(rule)
     and rule.is_due(@progress_at(look.now))
+    and rules.strongest(@due_at(look.now)) == rule
 }
 
 pub fn Supervisor.decide(edit self, look: Look) -> Order {
@@ -172,6 +230,10 @@ pub fn Supervisor.decide(edit self, look: Look) -> Order {
       and before.job is :quitting(since)
       and look.now.running - since >= @grace)
   claim if result is :wait { @job == before.job }
+  claim if result is :kill { @job is :killed }
+
+  // A job that's on its way out is neither refreshed nor asked again, which would renew its grace.
+  claim if before.job is not :running and look.ended is none { result is :wait | :kill }
 
   // A job that had to be stopped never counts as having ended by itself.
   claim if result is :finish(:ended(end)) { before.job is :running and look.ended == end }
@@ -191,6 +253,16 @@ pub fn Supervisor.decide(edit self, look: Look) -> Order {
   // Whatever the order, the timeline gains the time since the last look, with any sleep as a gap.
   claim @timeline.extends(before.timeline, look.now)
 
+  // The journal gains what was seen, under the stretch that it was seen in, and loses nothing.
+  claim @journal
+    == before.journal
+      + events_of(
+        look,
+        before.timeline.latest,
+        before.due_at(look.now),
+        @action_in_effect(result, must_restart and look.ended != :exited(0)),
+      ).map(event => @dated(event))
+
   // Limits stay as they were set, even across a restart, until they pass.
   claim @timeline.first == before.timeline.first and @timeline.latest == look.now
   claim @grace == before.grace
@@ -203,17 +275,7 @@ pub fn Supervisor.decide(edit self, look: Look) -> Order {
   due = rules.take_due(edit @pending, progress)
   chosen = rules.strongest(due)
   action = chosen?.action else :carry_on
-
-  // Nothing more can be done to a job that has ended by itself, but to restart one that failed.
-  is_past_acting_on = @job is :running
-    and look.ended is some(end)
-    and (end == :exited(0) or not due.any(rule => rule.action is :restart))
-  @note_what_was_seen(
-    look,
-    progress.previous,
-    due,
-    if is_past_acting_on { :carry_on } else { action },
-  )
+  @note_what_was_seen(look, progress.previous, due, @prevailing_action(look, due, action))
 
   if look.ended is some(end) and @job is :running and look.interrupt is none {
     // The job resumes before this look, and may fail at once because of the sleep.
@@ -267,6 +329,12 @@ pub fn calendar_moves_no_other_limit(supervisor: Supervisor, look: Look, date: M
   require look.now.follows(supervisor.timeline.latest)
   require supervisor.pending.all(rule => rule.trigger is not :calendar(_))
   claim result
+
+  spec moved = Reading { ..look.now, calendar: date }
+  prove supervisor.due_at(look.now) == supervisor.due_at(moved)
+  prove every action: Action {
+    supervisor.is_called_for(action, look.now) == supervisor.is_called_for(action, moved)
+  }
 
   var as_it_was = copy supervisor, corrected = copy supervisor
   as_it_was.decide(look)
