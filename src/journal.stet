@@ -2,6 +2,7 @@
 import unix
 import ./outcome { JobEnd }
 import ./rules { Rule }
+import ./timeline { Span }
 
 pub type Event =
   | started
@@ -17,3 +18,16 @@ pub type Event =
 // `span` is the position in the timeline of the awake stretch in which the event was noticed, and
 // `at` is the elapsed time.
 pub data Entry { span: Size, at: Duration, calendar: Moment, event: Event }
+
+// Whether the entries are in order, and each lies within the awake stretch that it names.
+pub spec fn fits(entries: [Entry], spans: [Span]) -> Bool {
+  is_in_order = every later in 0..entries.size {
+    every earlier in 0..later { entries[earlier].span <= entries[later].span }
+  }
+
+  is_in_order and every entry in entries {
+    entry.span < spans.size
+      and spans[entry.span].state == :awake
+      and spans[entry.span].from <= entry.at <= spans[entry.span].to
+  }
+}

@@ -14,6 +14,8 @@ pub data Report { job: read Job, timeline: read Timeline, journal: [Entry], here
 
 // `ending` is none while the run goes on.
 pub fn Report.render(self, ending: Outcome?) -> Text {
+  proved require journal.fits(@journal, @timeline.spans)
+
   elapsed = stopwatch(@timeline.elapsed())
   awake = stopwatch(@total(:awake))
   asleep = stopwatch(@total(:asleep))
@@ -35,19 +37,73 @@ fn Report.total(self, state: State) -> Duration {
   total
 }
 
-fn Report.rows(self) -> List<List<Text>> {
-  var rows: List<List<Text>> = [["From", "To", "Calendar", "What happened"]], next_entry = 0
-  for position, span in @timeline.spans {
-    what = "{span.state.name} for {words(shown_length(span))}"
-    rows.push([stopwatch(span.from), stopwatch(span.to), @date(span.began), what])
+type Line = span(Span) | entry(Entry)
 
-    while @journal.get(next_entry) is some(entry) and entry.span == position {
-      rows.push([stopwatch(entry.at), "", @date(entry.calendar), "  {@describe(entry.event)}"])
+spec fn spans_in(lines: [Line]) -> [Span] {
+  lines.flat_map(line => if line is :span(span) { [span] } else { [] })
+}
+
+spec fn entries_in(lines: [Line]) -> [Entry] {
+  lines.flat_map(line => if line is :entry(entry) { [entry] } else { [] })
+}
+
+fn lay_out(spans: [Span], entries: [Entry]) -> List<Line> {
+  proved require journal.fits(entries, spans)
+
+  // Every span and every entry is there once, in order, and each entry is under its own stretch.
+  claim spans_in(result) == spans and entries_in(result) == entries
+  claim is_filed_rightly(result)
+
+  var lines = List<Line>(), next_entry = 0
+  for position, span in spans {
+    invariant 0 <= next_entry <= entries.size
+    invariant spans_in(lines) == spans[..position] and entries_in(lines) == entries[..next_entry]
+    invariant next_entry == entries.size or entries[next_entry].span >= position
+    invariant is_filed_rightly(lines)
+
+    lines.push(:span(span))
+
+    while entries.get(next_entry) is some(entry) and entry.span == position {
+      invariant 0 <= next_entry <= entries.size
+      invariant spans_in(lines) == spans[..position + 1]
+        and entries_in(lines) == entries[..next_entry]
+      invariant next_entry == entries.size or entries[next_entry].span >= position
+      invariant is_filed_rightly(lines)
+
+      lines.push(:entry(entry))
       next_entry += 1
     }
   }
 
-  rows
+  lines
+}
+
+// Whether the nearest span above each entry is the one that it names.
+spec fn is_filed_rightly(lines: [Line]) -> Bool {
+  every at in 0..lines.size {
+    if lines[at] is :entry(entry) { spans_in(lines[..at]).size == entry.span + 1 }
+  }
+}
+
+fn Report.rows(self) -> List<List<Text>> {
+  proved require journal.fits(@journal, @timeline.spans)
+
+  // Below the headings, there's a row for each line.
+  claim result.size > 0
+    and result[1..] == lay_out(@timeline.spans, @journal).map(line => @cells(line))
+
+  headings: List<List<Text>> = [["From", "To", "Calendar", "What happened"]]
+  headings + lay_out(@timeline.spans, @journal).map(line => @cells(line))
+}
+
+fn Report.cells(self, line: Line) -> List<Text> {
+  match line {
+    :span(span) => {
+      what = "{span.state.name} for {words(shown_length(span))}"
+      [stopwatch(span.from), stopwatch(span.to), @date(span.began), what]
+    }
+    :entry(entry) => [stopwatch(entry.at), "", @date(entry.calendar), "  {@describe(entry.event)}"]
+  }
 }
 
 fn Report.date(self, moment: Moment) -> Text { @here.format("%F %T %Z", moment) }
@@ -63,6 +119,9 @@ fn Report.describe_outcome(self, ending: Outcome) -> Text {
 }
 
 fn Report.describe(self, event: Event) -> Text {
+  claim if event is :outranked(_) { result.ends_with("(outranked)") }
+  claim if event is :came_due(_) { not result.ends_with("(outranked)") }
+
   match event {
     :started => "started the job"
     :corrected(jump) if jump < 0s => "the calendar was set back by {words(-jump)}"

@@ -32,6 +32,7 @@ pub type Supervisor {
 }
   claim @verdict is none or @job is not :running
   claim @verdict is none | some(:stopped(_) | :interrupted(_))
+  claim journal.fits(@journal, @timeline.spans)
 
 pub fn Supervisor.new(start: Reading, all_rules: [Rule], grace: Duration) -> Supervisor {
   claim result.timeline.first == start and result.pending == all_rules and result.grace == grace
