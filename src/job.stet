@@ -26,6 +26,12 @@ pub fn Job.start(self) -> exec.Child {
 
 // Returns none if the wait was canceled while the job was still running.
 pub fn wait_for_end(child: exec.Child) -> JobEnd? {
+  claim last exec.wait_for_end returned seen and match result {
+    some(:exited(code)) => seen is :exited(number) and number == code
+    some(:killed(signal)) => seen is :killed(number) and number == signal
+    none => seen is :timed_out
+  }
+
   match exec.wait_for_end(child) {
     :exited(code) => :exited(u8(code))
     :killed(signal) => :killed(signal)

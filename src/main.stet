@@ -2,15 +2,32 @@
 //
 // Supervises a job on a laptop that often sleeps.
 import cli
+import exec
 import io
 import sockets
 import system
 import zone
+import ./job
+import ./supervisor
 import ./options { Options }
 import ./outcome { own_failure_code }
 import ./runner { Runner, caught_signals }
 
+// Two copies of the job never run at once, and a job that's been stopped is never started again.
+claim before job.Job.start {
+  after job.Job.start returned _ {
+    job.wait_for_end returned some(_) and supervisor.Supervisor.decide returned :start_again
+  }
+}
+
+claim before job.Job.start { supervisor.Supervisor.decide never returned :finish(_) }
+claim never uses Exec.spawn except [job.Job.start]
+
 fn supervise(given: Options) -> u8 {
+  claim if succeeds {
+    last Runner.run returned reached and result == reached.exit_code()
+  }
+
   here = zone.local(system.time_zone())
   var run = Runner.new(given.plan(Clock.now(), here), given.report?.path())
 

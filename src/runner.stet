@@ -30,6 +30,10 @@ pub fn Runner.new(plan: Plan, report_path: Path?) -> Runner {
 }
 
 pub fn Runner.run(edit self, signals: sockets.SignalQueue) -> Outcome {
+  // The run finishes as the supervisor said, unless the job couldn't be started.
+  claim (result is :not_started(_) and Job.start failed)
+    or (last Supervisor.decide returned order and order == :finish(result))
+
   loop {
     child = @plan.job.start() catch StartFailure(cause) { return :not_started(cause) }
     @supervisor.note(:started)
@@ -39,6 +43,45 @@ pub fn Runner.run(edit self, signals: sockets.SignalQueue) -> Outcome {
 
 // Follows one copy of the job until it has ended. Returns none if it's to be started again.
 fn Runner.follow(edit self, child: exec.Child, signals: sockets.SignalQueue) -> Outcome? {
+  // It waits for as long as the supervisor said, and then tells it just what was seen.
+  claim before sockets.SignalQueue.next(_, wait) { last Supervisor.patience returned wait }
+  claim before Supervisor.decide(_, look) {
+    (last clocks.read returned now and look.now == now)
+      and (last job.wait_for_end returned ended and look.ended == ended)
+  }
+
+  claim before Supervisor.decide(_, look) {
+    last sockets.SignalQueue.next returned received
+      and look.interrupt == if received is some(:tstp) { none } else { received }
+  }
+
+  // The reading is never one from before the wait.
+  claim before Supervisor.decide {
+    after job.wait_for_end returned _ { clocks.read called }
+  }
+
+  // The job gets no signal but the one that was ordered, and no order is left undone.
+  claim before Exec.signal(_, kind, to_group) {
+    last Supervisor.decide returned order and match order {
+      :refresh => kind == (old self).plan.refresh_signal and not to_group
+      :ask_to_quit => kind is :term | :cont and to_group
+      :kill => kind is :kill and to_group
+      :wait | :start_again | :finish(_) => false
+    }
+  }
+
+  claim before Supervisor.decide {
+    after Supervisor.decide returned order {
+      match order {
+        :wait => true
+        :refresh => Exec.signal(kind: (old self).plan.refresh_signal) called
+        :ask_to_quit => Exec.signal(kind: :term) called
+        :kill => Exec.signal(kind: :kill) called
+        :start_again | :finish(_) => false
+      }
+    }
+  }
+
   loop {
     @keep_report_current()
 
