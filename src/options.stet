@@ -89,6 +89,30 @@ SleepRule is Shown, FromText {
 
 // Fails if a calendar limit has already passed, which may mean that the laptop's date is wrong.
 pub fn Options.plan(self, now: Moment, here: Zone) -> Plan {
+  // Each option becomes one rule, on the clock that it names and with its own action.
+  spec from = @awake.size + @elapsed.size
+  spec to = from + @calendar.size
+  claim if succeeds {
+    result.rules
+      == @awake.map(limit => Rule { trigger: :awake(limit.length), action: limit.action })
+        + @elapsed.map(limit => Rule { trigger: :elapsed(limit.length), action: limit.action })
+        + result.rules[from..to]
+        + @after_sleep.map(rule => Rule {
+          trigger: :sleep(rule.limit.length),
+          action: rule.limit.action,
+        })
+  }
+
+  claim if succeeds {
+    every at, limit in @calendar {
+      rule = result.rules[from + at]
+      rule.action == limit.action and rule.trigger is :calendar(moment) and moment > now
+    }
+  }
+
+  claim if succeeds { result.job.grace == @grace }
+  claim if @calendar.is_empty() { succeeds }
+
   var all = List<Rule>()
   for limit in @awake {
     all.push(Rule { trigger: :awake(limit.length), action: limit.action })

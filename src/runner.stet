@@ -22,6 +22,10 @@ pub type Runner { plan: Plan, supervisor: Supervisor, file: ReportFile? }
 
 // The limits count from this call.
 pub fn Runner.new(plan: Plan, report_path: Path?) -> Runner {
+  claim before Supervisor.new(_, all_rules, grace) {
+    all_rules == plan.rules and grace == plan.job.grace
+  }
+
   Runner {
     plan,
     supervisor: Supervisor.new(clocks.read(), plan.rules, plan.job.grace),
