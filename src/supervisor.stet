@@ -324,23 +324,58 @@ pub fn sleep_spends_no_allowance(take supervisor: Supervisor, now: Reading) -> B
   supervisor.decide(Look { now }) is :wait
 }
 
-// Whatever the date is set to, a run with no calendar limit gets the same order, and has the same
-// limits left.
-pub fn calendar_moves_no_other_limit(supervisor: Supervisor, look: Look, date: Moment) -> Bool {
-  require look.now.follows(supervisor.timeline.latest)
-  require supervisor.pending.all(rule => rule.trigger is not :calendar(_))
-  claim result
+// Whether two runs with no calendar limit are in the same state, but for what the calendar said.
+spec fn differ_only_in_dates(one: Supervisor, other: Supervisor) -> Bool {
+  has_same_uptimes(one.timeline.first, other.timeline.first)
+    and has_same_uptimes(one.timeline.latest, other.timeline.latest)
+    and (one.grace, one.job, one.verdict) == (other.grace, other.job, other.verdict)
+    and one.pending == other.pending
+    and every rule in one.pending { rule.trigger is not :calendar(_) }
+}
 
-  spec moved = Reading { ..look.now, calendar: date }
-  prove supervisor.due_at(look.now) == supervisor.due_at(moved)
+spec fn has_same_uptimes(one: Reading, other: Reading) -> Bool {
+  one.running == other.running and one.uptime == other.uptime
+}
+
+// Whatever the date is set to, a run with no calendar limit gets the same order and the same wait.
+// The two runs still differ only in dates afterward, so this holds at every later look too.
+pub fn calendar_moves_no_other_limit(
+  edit as_it_was: Supervisor,
+  edit corrected: Supervisor,
+  look: Look,
+  date: Moment,
+) -> Bool {
+  proved require differ_only_in_dates(as_it_was, corrected)
+  require look.now.follows(as_it_was.timeline.latest)
+  claim result and differ_only_in_dates(as_it_was, corrected)
+
+  moved = Reading { ..look.now, calendar: date }
+  spec plain = as_it_was.progress_at(look.now)
+  spec shifted = corrected.progress_at(moved)
+  prove every rule in as_it_was.pending { rule.is_due(plain) == rule.is_due(shifted) }
+  proof filter_same(as_it_was.pending, rule => rule.is_due(plain), rule => rule.is_due(shifted))
+  proof filter_same(
+    as_it_was.pending,
+    rule => rule.trigger is :sleep(_) or not rule.is_due(plain),
+    rule => rule.trigger is :sleep(_) or not rule.is_due(shifted),
+  )
+  prove as_it_was.due_at(look.now) == corrected.due_at(moved)
   prove every action: Action {
-    supervisor.is_called_for(action, look.now) == supervisor.is_called_for(action, moved)
+    as_it_was.is_called_for(action, look.now) == corrected.is_called_for(action, moved)
   }
 
-  var as_it_was = copy supervisor, corrected = copy supervisor
-  as_it_was.decide(look)
-      == corrected.decide(Look { ..look, now: Reading { ..look.now, calendar: date } })
-    and as_it_was.pending == corrected.pending
+  order = as_it_was.decide(look)
+  other_order = corrected.decide(Look { ..look, now: moved })
+  prove order == other_order
+  prove as_it_was.pending == corrected.pending
+  prove as_it_was.job == corrected.job
+  prove as_it_was.verdict == corrected.verdict
+  prove differ_only_in_dates(as_it_was, corrected)
+  wait = as_it_was.patience(look.now)
+  other_wait = corrected.patience(moved)
+  prove as_it_was.needs_a_look(look.now, other_wait)
+  prove corrected.needs_a_look(moved, wait)
+  order == other_order and wait == other_wait
 }
 
 // The wait is never what makes lidwatch late: at any instant before it's over, no rule is due and
