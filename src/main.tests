@@ -8,6 +8,7 @@ import sockets { FakeSignals }
 import system { Disks, FakeDisk, FakeEnv, FakeLog }
 import tasks
 import unix { FakeProcess, FakeStderr }
+import ./model { Behavior, GivenRule, Interrupt, Interrupts, Second, Story, Work }
 
 fn jobs() -> FakeExec {
   var fake = FakeExec.new()
@@ -268,81 +269,69 @@ test "a report that can't be saved starts nothing" {
   expect Exec.calls.is_empty()
 }
 
-// A model of a whole run, second by second, written from SPEC.md and README.md. The job ignores
-// every signal but SIGKILL, and has 3 seconds of grace.
-type Kind = awake | elapsed | calendar | after_sleep
-type Seconds = Int where 1 <= it <= 50
-type Strength = Int where 0 <= it <= 3
-type Jump = Int where -60 <= it <= 60
-data GivenRule { kind: Kind, seconds: Seconds, strength: Strength }
-type Second = quiet | sleep(Seconds) | set_calendar(Jump) | both(Seconds, Jump)
-
-const action_words = ["continue", "refresh", "restart", "stop"]
-
-fn GivenRule.argument(self) -> Text {
-  when = if @kind is :calendar { "08:00:{@seconds.zero_pad(2)}" } else { "{@seconds}s" }
-  "--{@kind.name.replace("_", "-")} {when}={action_words[@strength]}"
+fn script_of(behavior: Behavior) -> Script {
+  (lasts, code) = behavior.own_end()
+  Script { steps: [:sleep(lasts * 1ms)], code, ignores_signals: behavior.is_stubborn }
 }
 
-// Returns the seconds slept, and the seconds by which the calendar was set forward.
-fn Second.shifts(self) -> (Int, Int) {
-  match self {
-    :quiet => (0, 0)
-    :sleep(slept) => (slept, 0)
-    :set_calendar(jump) => (0, jump)
-    :both(slept, jump) => (slept, jump)
-  }
+// Returns a row's last column, without the length of an awake stretch.
+fn what_happened(row: Str) -> Text {
+  what = (row.cut_text(" UTC  ").1 else panic("{row} has no date")).trim()
+  if what.starts_with("awake for") { "awake" } else { copy what }
 }
 
-data Expected { signals: List<unix.SignalKind> = [], starts: Int = 1, awake: Int = 0 }
+fn expect_to_agree_with_the_model(take story: Story) {
+  // This rule makes sure that the run ends.
+  story.rules.push(GivenRule { kind: :awake, seconds: 50, strength: 3 })
 
-fn model(given: [GivenRule], seconds: [Second]) -> Expected {
-  var run = Expected {}, elapsed = 0, calendar = 0, passed = Set<Int>()
-  var kill_at: Int? = none, is_stopping = false
-  loop {
-    (slept, jump) = (seconds.get(run.awake) else Second.quiet).shifts()
-    run.awake += 1
-    elapsed += 1 + slept
-    calendar += 1 + slept + jump
-
-    var strongest = 0
-    for at, rule in given {
-      applies = match rule.kind {
-        :awake => run.awake >= rule.seconds and passed.add(at)
-        :elapsed => elapsed >= rule.seconds and passed.add(at)
-        :calendar => calendar >= rule.seconds and passed.add(at)
-        :after_sleep => slept >= rule.seconds
-      }
-
-      if applies { strongest = max(strongest, rule.strength) }
-    }
-
-    if strongest == 3 { is_stopping = true }
-    if kill_at == run.awake {
-      run.signals.push(:kill)
-      if is_stopping { return run }
-      run.starts += 1
-      kill_at = none
-    } else if kill_at is none and strongest >= 2 {
-      run.signals.extend([:term, :cont])
-      kill_at = run.awake + 3
-    } else if kill_at is none and strongest == 1 {
-      run.signals.push(:hup)
-    }
-  }
-}
-
-test "a whole run agrees with the model" (drawn: List<GivenRule>, seconds: List<Second>) {
-  // The last rule makes sure that the run ends.
-  given = drawn + [GivenRule { kind: :awake, seconds: 50, strength: 3 }]
   var incidents = List<Incident>()
-  for at, second in seconds {
+  for at, second in story.seconds {
     (slept, jump) = second.shifts()
     incidents.push(Incident { at: at * 1s + 0.5s, asleep: slept * 1s, set_by: jump * 1s })
   }
 
-  expected = model(given, seconds)
-  arguments = given.map(rule => rule.argument()).join(" ")
-  expect timed("{arguments} --grace 3s stubborn", incidents) == (124, expected.awake * 1s)
+  Exec.register("job", script_of(model.tireless))
+  for behavior in story.copies { Exec.register_once("job", script_of(behavior)) }
+  for (at, request) in story.arrivals() { Signals.after(at * 1ms, request.signal) }
+
+  expected = story.expected()
+  arguments = story.rules.map(rule => rule.argument()).join(" ")
+  expect timed("{arguments} --grace 3s job", incidents)
+    == (expected.ending.code, expected.awake * 1ms)
   expect Exec.signals == expected.signals and Exec.calls.size == expected.starts
+
+  report = printed().lines().map(line => copy line)
+  expect report[1] == "Result:  {expected.ending.words}"
+  expect report[5..].map(row => what_happened(row)) == expected.lines
+}
+
+// With nothing to cut them short, these runs are the longest.
+test "a whole run of a job that won't quit agrees with the model" (
+  rules: List<GivenRule>,
+  seconds: List<Second>,
+) {
+  expect_to_agree_with_the_model(Story { rules, seconds })
+}
+
+test "a whole run of any job agrees with the model" (
+  rules: List<GivenRule>,
+  seconds: List<Second>,
+  copies: List<Behavior>,
+) {
+  expect_to_agree_with_the_model(Story { rules, seconds, copies })
+}
+
+test "a whole run that may be interrupted agrees with the model" (story: Story) {
+  expect_to_agree_with_the_model(story)
+}
+
+test "every way to meet a job on waking agrees with the model" {
+  work = each<Work>(:succeeds_after(1), :fails_after(1), :succeeds_after(3), :endless)
+  first = Behavior { work, is_stubborn: each(false, true) }
+  rules = [0, 1, 2, 3]
+    .filter(_ => each(false, true))
+    .map(strength => GivenRule { kind: :after_sleep, seconds: 5, strength })
+  interrupts = each<Interrupts>([], [Interrupt { second: 1, request: :ctrl_c }])
+  copies: List<Behavior> = [first, Behavior { work: :succeeds_after(0), is_stubborn: false }]
+  expect_to_agree_with_the_model(Story { rules, seconds: [:quiet, :sleep(5)], copies, interrupts })
 }
