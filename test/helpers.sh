@@ -15,3 +15,15 @@ expect_exit() {
 expect_text() {
   grep -qF -- "$2" "$1" || { echo "expected '$2' in $1, but got: $(cat "$1")"; exit 1; }
 }
+
+expect_no_text() { if grep -F -- "$2" "$1"; then exit 1; fi; }
+
+skip() { echo "$1" > "$SKIP_FILE"; exit 0; }
+
+# Has expect_exit start lidwatch through shift_clocks, or skips the script if that can't be done.
+use_shifted_clocks() {
+  command -v cc > /dev/null || skip "there's no C compiler for shift_clocks.c"
+  cc -o shift_clocks "$(dirname "$0")/shift_clocks.c"
+  ./shift_clocks /bin/true || skip "this machine doesn't allow ptrace"
+  launcher=./shift_clocks
+}

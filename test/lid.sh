@@ -3,11 +3,7 @@
 set -eu
 . "$(dirname "$0")/helpers.sh"
 
-skip() { echo "$1" > "$SKIP_FILE"; exit 0; }
-command -v cc > /dev/null || skip "there's no C compiler for shift_clocks.c"
-cc -o shift_clocks "$(dirname "$0")/shift_clocks.c"
-./shift_clocks /bin/true || skip "this machine doesn't allow ptrace"
-launcher=./shift_clocks
+use_shifted_clocks
 
 # job ASLEEP SET_BY: shifts the clocks by those seconds, and works for 4 more. Started again, it
 # finishes at once.
@@ -21,7 +17,6 @@ END
 
 # The nanoseconds between two clocks can move a length's last digit.
 expect_sleep() { grep -qE "asleep for ($1|$2 59m 59.9s|$1 0.1s)\$" err || { cat err; exit 1; }; }
-expect_no_text() { if grep -F -- "$2" "$1"; then exit 1; fi; }
 
 expect_exit 0 --awake 1m --after-sleep 1h=refresh sh job 7200 0
 expect_sleep 2h 1h
