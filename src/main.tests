@@ -264,6 +264,27 @@ test "a slow save isn't added to the wait, and a limit that passes during it act
     == (124, stopped_at)
 }
 
+test "whichever save fails, the job is stopped on time and the report isn't lost" {
+  Fs.failing_changes = [each(0..50)]
+  night = [Incident { at: 2.5s, asleep: 3h }]
+  (code, awake) = timed("--report report --awake 5s --grace 2s stubborn", night)
+  expect Fs.changes_tried < 50  // So every change gets its turn to fail.
+  if Exec.calls.is_empty() {
+    expect (code, awake) == (125, 0s)  // The first save failed.
+    return
+  }
+
+  expect awake == 7s and Exec.signals == [:term, :cont, :kill]
+  result_line = "Result:  stopped, because the awake limit of 5s passed"
+  if printed() == "" {
+    expect code == 124 and saved().contains(result_line)
+  } else {
+    // Only the last save can have failed, since an earlier failure would have been noted.
+    expect code == 125 and printed().contains(result_line)
+    expect not printed().contains("couldn't save the report")
+  }
+}
+
 test "a report that can't be saved starts nothing" {
   expect lidwatch("--report absent/report maps") == 125
   expect Exec.calls.is_empty()
