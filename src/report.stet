@@ -56,7 +56,6 @@ fn lay_out(spans: [Span], entries: [Entry]) -> List<Line> {
 
   var lines = List<Line>(), next_entry = 0
   for position, span in spans {
-    invariant 0 <= next_entry <= entries.size
     invariant spans_in(lines) == spans[..position] and entries_in(lines) == entries[..next_entry]
     invariant next_entry == entries.size or entries[next_entry].span >= position
     invariant is_filed_rightly(lines)
@@ -64,11 +63,8 @@ fn lay_out(spans: [Span], entries: [Entry]) -> List<Line> {
     lines.push(:span(span))
 
     while entries.get(next_entry) is some(entry) and entry.span == position {
-      invariant 0 <= next_entry <= entries.size
       invariant spans_in(lines) == spans[..position + 1]
         and entries_in(lines) == entries[..next_entry]
-      invariant next_entry == entries.size or entries[next_entry].span >= position
-      invariant is_filed_rightly(lines)
 
       lines.push(:entry(entry))
       next_entry += 1

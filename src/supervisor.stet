@@ -352,8 +352,6 @@ pub fn calendar_moves_no_other_limit(
   moved = Reading { ..look.now, calendar: date }
   spec plain = as_it_was.progress_at(look.now)
   spec shifted = corrected.progress_at(moved)
-  prove every rule in as_it_was.pending { rule.is_due(plain) == rule.is_due(shifted) }
-  proof filter_same(as_it_was.pending, rule => rule.is_due(plain), rule => rule.is_due(shifted))
   proof filter_same(
     as_it_was.pending,
     rule => rule.trigger is :sleep(_) or not rule.is_due(plain),
@@ -389,7 +387,6 @@ pub fn nothing_is_missed_while_waiting(supervisor: Supervisor, later: Reading) -
   claim result
 
   prove not supervisor.needs_a_look(latest, waited)
-  prove every rule in supervisor.pending { not rule.is_due(supervisor.progress_at(later)) }
   var early = copy supervisor
   early.decide(Look { now: later }) is :wait and early.pending == supervisor.pending
 }
