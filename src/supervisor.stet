@@ -1,5 +1,7 @@
 // Decides what to do with the job each time the clocks are read. It touches neither the clocks nor
 // the job, so its rules can be proved.
+part promises
+
 import unix
 import ./clocks { Reading, SinceBoot }
 import ./journal { Entry, Event }
@@ -310,92 +312,4 @@ pub fn Supervisor.decide(edit self, look: Look) -> Order {
     }
     :running | :quitting(_) | :killed => :wait
   }
-}
-
-// However long the laptop sleeps, a job with awake time left is left alone.
-pub fn sleep_spends_no_allowance(take supervisor: Supervisor, now: Reading) -> Bool {
-  require now.follows(supervisor.timeline.latest) and supervisor.job is :running
-  require supervisor.pending.all(
-    rule => rule.trigger is :awake(allowance)
-      and now.running - supervisor.timeline.first.running < allowance
-  )
-  claim result
-
-  supervisor.decide(Look { now }) is :wait
-}
-
-// Whether two runs with no calendar limit are in the same state, but for what the calendar said.
-spec fn differ_only_in_dates(one: Supervisor, other: Supervisor) -> Bool {
-  has_same_uptimes(one.timeline.first, other.timeline.first)
-    and has_same_uptimes(one.timeline.latest, other.timeline.latest)
-    and (one.grace, one.job, one.verdict) == (other.grace, other.job, other.verdict)
-    and one.pending == other.pending
-    and every rule in one.pending { rule.trigger is not :calendar(_) }
-}
-
-spec fn has_same_uptimes(one: Reading, other: Reading) -> Bool {
-  one.running == other.running and one.uptime == other.uptime
-}
-
-// Whatever the date is set to, a run with no calendar limit gets the same order and the same wait.
-// The two runs still differ only in dates afterward, so this holds at every later look too.
-pub fn calendar_moves_no_other_limit(
-  edit as_it_was: Supervisor,
-  edit corrected: Supervisor,
-  look: Look,
-  date: Moment,
-) -> Bool {
-  proved require differ_only_in_dates(as_it_was, corrected)
-  require look.now.follows(as_it_was.timeline.latest)
-  claim result and differ_only_in_dates(as_it_was, corrected)
-
-  moved = Reading { ..look.now, calendar: date }
-  spec plain = as_it_was.progress_at(look.now)
-  spec shifted = corrected.progress_at(moved)
-  proof filter_same(
-    as_it_was.pending,
-    rule => rule.trigger is :sleep(_) or not rule.is_due(plain),
-    rule => rule.trigger is :sleep(_) or not rule.is_due(shifted),
-  )
-  prove as_it_was.due_at(look.now) == corrected.due_at(moved)
-  prove every action: Action {
-    as_it_was.is_called_for(action, look.now) == corrected.is_called_for(action, moved)
-  }
-
-  order = as_it_was.decide(look)
-  other_order = corrected.decide(Look { ..look, now: moved })
-  prove order == other_order
-  prove as_it_was.pending == corrected.pending
-  prove as_it_was.job == corrected.job
-  prove as_it_was.verdict == corrected.verdict
-  prove differ_only_in_dates(as_it_was, corrected)
-  wait = as_it_was.patience(look.now)
-  other_wait = corrected.patience(moved)
-  prove as_it_was.needs_a_look(look.now, other_wait)
-  prove corrected.needs_a_look(moved, wait)
-  order == other_order and wait == other_wait
-}
-
-// The wait is never what makes lidwatch late: at any instant before it's over, no rule is due and
-// there's nothing to do.
-pub fn nothing_is_missed_while_waiting(supervisor: Supervisor, later: Reading) -> Bool {
-  spec latest = supervisor.timeline.latest
-  spec waited = later.running - latest.running
-  proved require later.uptime - latest.uptime == waited
-    and later.calendar - latest.calendar == waited
-  proved require 0s <= waited < supervisor.patience(latest)
-  claim result
-
-  prove not supervisor.needs_a_look(latest, waited)
-  var early = copy supervisor
-  early.decide(Look { now: later }) is :wait and early.pending == supervisor.pending
-}
-
-// A look deals with all that's overdue, so lidwatch can't spin and drain the battery.
-pub fn every_look_leaves_time_to_wait(take supervisor: Supervisor, look: Look) -> Bool {
-  require look.now.follows(supervisor.timeline.latest) and supervisor.grace > 0s
-  claim result
-
-  _ = supervisor.decide(look)
-  supervisor.patience(look.now) > 0s
 }
