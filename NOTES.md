@@ -7,11 +7,14 @@ SPEC.md is a brief, so these were decided without the owner.
   that keeps being restarted still has to finish within its allowance.
 - **What if the job ends just as the laptop wakes, before it can be restarted?** If it succeeded,
   it's done. If it failed, the sleep may have broken it, so the restart goes ahead.
+- **Is a rule "outranked" if the job has just ended by itself?** Only if the job is started again,
+  or a stop keeps it from being. Otherwise no action is taken, so no rule is marked.
 - **Should a run outlive a power cut?** It doesn't. The uptime starts again at each boot, so only
   the calendar would be left to measure elapsed time by.
 
 ## Rules that must always hold
-1. Sleep never uses up my awake-time allowance, nor the time that my job is given to quit.
+1. Sleep never uses up my awake-time allowance, nor the time that my job, or any process that it
+   leaves behind, is given to quit.
 2. Changing the calendar never alters an elapsed-time limit, and is never taken for a sleep.
 3. When several limits pass during one sleep, only the strongest action is taken.
 4. The awake stretches and the gaps in the report cover the run, without overlap.
@@ -29,9 +32,6 @@ SPEC.md is a brief, so these were decided without the owner.
   just passed. One that was asked to quit never counts as a success, even if it exits with 0.
 - While the job is quitting, a refresh or another restart adds nothing, but a stop cancels the
   restart.
-- The report marks a rule "(outranked)" only if a stronger action was taken or under way. So when
-  the job has just ended by itself, none is marked, unless the job is started again or a stop keeps
-  it from being.
 - A refresh goes to the job's first process alone. SIGTERM goes to its whole process group.
 - The job counts as running until its last process has gone. Those that it leaves behind get
   SIGTERM, and are killed after the grace. If lidwatch is killed, they're all killed at once.
@@ -42,3 +42,4 @@ SPEC.md is a brief, so these were decided without the owner.
 - The result names the rule that stopped the job, and not one that passed while it was quitting.
 - If the report's file can't be written at the start, the job isn't started. A later failure doesn't
   disturb the job. If the last save fails, the report is printed and the exit code is 125.
+- A limit that passes while the report's file is being saved acts as soon as that save is over.

@@ -79,17 +79,47 @@ one. A sleep or a correction of under 0.1s isn't listed, and triggers no sleep r
 
 For any readings of the clocks, it's proved of lidwatch's decisions that:
 
-- Sleep uses up neither an awake-time allowance nor the grace before SIGKILL.
-- Setting the calendar changes no decision in a run that has no calendar limit, and never changes
-  when an awake or elapsed limit is due. Sleeps and corrections of 0.1s or more are told apart, and
-  measured exactly.
+- Sleep uses up neither an awake-time allowance nor the grace before lidwatch sends SIGKILL.
+- Setting the calendar changes no decision or wait, then or later, in a run that has no calendar
+  limit. In any run, it never changes when an awake or elapsed limit is due. Sleeps and corrections
+  of 0.1s or more are told apart, and measured exactly.
 - A running job gets the strongest action that's due, and no other. A limit stays in force until it
   passes, and passes only once.
-- A restart is only ordered once the job has ended, and never after a stop.
-- Each instant of the run is in exactly one awake stretch or gap.
+- The wait that's chosen ends a second after the last look at the clocks, or at the nearest limit or
+  the end of the grace if that's sooner.
+- A job that ended before it was asked to quit keeps its own exit code, unless it's restarted or
+  lidwatch has received a signal. Any other run ends by the last such signal or, if there was none,
+  names the rule that stopped it.
+- Each instant of the run is in exactly one awake stretch or gap, and each sleep that's seen adds
+  one gap of exactly its length.
 
-Reading the clocks and the options, waking on time, carrying out the decisions, ending all of the
-job's processes, and printing and saving the report are only tested. The tests compare whole
-simulated runs with a model, and run the built program on real processes, with the kernel's clock
-readings shifted as a sleep would shift them. None really suspends a machine. That the running clock
-and the uptime never go back is checked on every reading.
+It's proved of the code around those decisions that:
+
+- Each limit or rule on the parsed command line becomes one rule, with its own clock and action.
+- Each decision is given the clocks as they were read after the wait, and the job's end or the
+  signal that the wait returned. Lidwatch tries to send each signal that's decided on, and sends no
+  other itself.
+- The job is only started again once the last copy is reported to have ended, and never after a stop.
+- The exit code for each outcome is the one given above.
+- The report's table has one row for each stretch, gap and recorded event, with each event under
+  the stretch in which it was noticed. Each rule that came due is recorded once, and is marked
+  "(outranked)" exactly when a stronger action was taken or under way.
+
+## What's only tested
+
+- **The processes that a job leaves behind.** Stet's runtime finds them, times their grace, kills
+  them, and reports the job's end once they've gone, so the proofs stop there. test/leftovers.sh
+  checks that neither sleep nor the calendar uses up that grace. A process that can't be killed, as
+  under sudo, is given up on, and could then meet a restarted job.
+- **Waking on time.** The proof is about the wait that's asked for. No clock is read while the
+  report's file is being saved, so a stalled disk holds up an action until the save is over.
+- Reading the clocks, parsing the options, and working out a calendar limit's moment.
+- The rest of the report's wording, its times and totals, and printing and saving it.
+- Ending by the signal that was received, and the exit code 125.
+
+The tests compare whole simulated runs with a model, down to the events in the report. Their jobs
+succeed, fail, quit at once or refuse to, and some runs are interrupted. The scripts run the built
+program on real processes, with the kernel's clock readings shifted as a sleep would shift them.
+None really suspends a machine.
+
+That the running clock and the uptime never go back is checked at run time, against the last look.
