@@ -23,6 +23,10 @@ claim before job.Job.start {
 claim before job.Job.start { supervisor.Supervisor.decide never returned :finish(_) }
 claim never uses Exec.spawn except [job.Job.start]
 
+// One supervisor sees the whole run, and the job is only signaled where its orders are carried out.
+claim before supervisor.Supervisor.new { supervisor.Supervisor.new never called }
+claim never uses Exec.signal except [Runner.follow]
+
 fn supervise(given: Options) -> u8 {
   claim if succeeds {
     last Runner.run returned reached and result == reached.exit_code()
@@ -53,6 +57,8 @@ fn supervise(given: Options) -> u8 {
 }
 
 fn main() -> u8 {
+  claim every supervise returned code { result == code }
+
   given = cli.read<Options>("lidwatch") catch e {
     _ = cli.report(e)
     return own_failure_code

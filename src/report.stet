@@ -15,6 +15,7 @@ pub data Report { job: read Job, timeline: read Timeline, journal: [Entry], here
 // `ending` is none while the run goes on.
 pub fn Report.render(self, ending: Outcome?) -> Text {
   proved require journal.fits(@journal, @timeline.spans)
+  claim result.ends_with(unicode.format_table(@rows(), [:right, :right]))
 
   elapsed = stopwatch(@timeline.elapsed())
   awake = stopwatch(@total(:awake))

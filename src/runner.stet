@@ -121,6 +121,12 @@ fn Runner.send(edit self, child: exec.Child, signal: unix.SignalKind, to_group: 
 }
 
 pub fn Runner.report(self, ending: Outcome?) -> Text {
+  claim before Report.render(shown, shown_ending) {
+    shown.journal == @supervisor.journal
+      and shown.timeline.spans == @supervisor.timeline.spans
+      and shown_ending == ending
+  }
+
   Report {
     job: @plan.job,
     timeline: @supervisor.timeline,
