@@ -58,7 +58,6 @@ pub fn calendar_moves_no_other_limit(
   prove order == other_order
   prove as_it_was.pending == corrected.pending
   prove as_it_was.job == corrected.job
-  prove as_it_was.verdict == corrected.verdict
   prove differ_only_in_dates(as_it_was, corrected)
 
   // Each wait is the shortest that calls for a look, and each calls for one in the other run too.

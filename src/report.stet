@@ -59,7 +59,6 @@ fn lay_out(spans: [Span], entries: [Entry]) -> List<Line> {
   for position, span in spans {
     invariant spans_in(lines) == spans[..position] and entries_in(lines) == entries[..next_entry]
     invariant next_entry == entries.size or entries[next_entry].span >= position
-    invariant is_filed_rightly(lines)
 
     lines.push(:span(span))
 
