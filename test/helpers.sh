@@ -27,3 +27,10 @@ use_shifted_clocks() {
   ./shift_clocks /bin/true || skip "this machine doesn't allow ptrace"
   launcher=./shift_clocks
 }
+
+# Has expect_exit start lidwatch through strace with these options, which make system calls slow or
+# fail, or skips the script if that can't be done.
+use_strace() {
+  strace -o /dev/null /bin/true 2> /dev/null || skip "strace is missing, or isn't allowed"
+  launcher="strace -f -o /dev/null $*"
+}

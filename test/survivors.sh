@@ -1,0 +1,37 @@
+#!/bin/sh
+# Stet's runtime can report a job's end while some of its processes are still running. This checks
+# that they never meet a second copy.
+set -eu
+. "$(dirname "$0")/helpers.sh"
+
+# job COMMAND: leaves a helper holding a lock, and runs COMMAND when it's asked to quit.
+cat > job <<'END'
+if [ -e started ]; then echo "started again"; exit 0; fi
+touch started
+(trap '' TERM; exec flock lock sleep 8) &
+trap "$1" TERM
+wait
+END
+
+expect_no_second_copy() {
+  expect_exit 126 --awake 1s=restart --grace 1s sh job "$1"
+  expect_no_text out 'started again'
+  expect_text err "the job couldn't be started: its last copy is still running"
+  expect_text err 'the job left processes running: '
+  flock -w 60 lock rm started
+}
+
+# The process that tracks the job is killed, as it might be when memory runs out.
+expect_no_second_copy 'kill -KILL $PPID'
+
+# A child that lidwatch was started with, such as the reader in 2> >(tee log), isn't the job's.
+printf '%s\n' 'sleep 4 &' 'exec "$@"' > with_a_child
+launcher='sh with_a_child'
+expect_exit 0 --awake 1s=restart --grace 1s sh job exit
+expect_text out 'started again'
+expect_no_text err 'the job left'
+rm started
+
+# No signal reaches the job, as if it had become another user through sudo.
+use_strace -e trace=kill,pidfd_send_signal -e inject=kill,pidfd_send_signal:error=EPERM
+expect_no_second_copy exit
