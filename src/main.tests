@@ -1,7 +1,7 @@
 // These tests run the real main with a fake job and simulated time. The scripts in test/ use real
 // processes.
 import clock { FakeClock }
-import exec { FakeExec, FakeStreams, Script, Scripts }
+import exec { FakeExec, FakeStreams, Orphan, Script, Scripts }
 import io
 import sim
 import sockets { FakeSignals }
@@ -233,6 +233,44 @@ fn lidwatch_and(
       meanwhile()
     },
   ).0
+}
+
+type Copies = Int where 1 <= it <= 4
+type FewProcesses = List<Bool> where it.size <= 3
+
+// Each Bool is a process, and says whether it's still running. Those `inherited` were lidwatch's
+// children before it began, and those `left` pass to it from the copy with that number.
+test "the job is started again just when no process of an earlier copy is running" (
+  inherited: FewProcesses,
+  left: FewProcesses,
+  left_by: Copies,
+) {
+  for at, is_running in inherited { Exec.orphans.push(Orphan { pid: 500 + at, is_running }) }
+  limits = "--awake 10s=restart --awake 20s=restart --awake 30s=restart --awake 40s"
+  code = lidwatch_and("{limits} maps", [], left_by * 10s - 1s, () => {
+    for at, is_running in left {
+      Exec.orphans.push(Orphan { pid: 600 + at, is_running, ignores_signals: true })
+    }
+  })
+
+  survivors = [0, 1, 2].filter(at => left.get(at) == true).map(at => "{600 + at}")
+  is_cut_short = left_by < 4 and not survivors.is_empty()
+  expect (code, Exec.calls.size) == if is_cut_short { (126, left_by) } else { (124, 4) }
+  expect printed().count("the job left") == min(survivors.size, 1)
+  expect survivors.is_empty()
+    or printed().contains("the job left processes running: {survivors.join(", ")}\n")
+}
+
+test "the job isn't started again if its processes can't be looked for" {
+  if each(false, true) {
+    Exec.adopt_orphans.answer_next(:failed(:unsupported))
+  } else {
+    Exec.adopted.answer_next(:ok([]))
+    Exec.adopted.answer_next(:failed(:unsupported))
+  }
+
+  expect lidwatch("--awake 1m=restart maps") == 126 and Exec.calls.size == 1
+  expect printed().contains("its last copy may still be running")
 }
 
 test "the saved report is kept up to date, in case the battery dies" {
