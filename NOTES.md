@@ -35,6 +35,9 @@ SPEC.md is a brief, so these were decided without the owner.
 - A refresh goes to the job's first process alone. SIGTERM goes to its whole process group.
 - The job counts as running until its last process has gone. Those that it leaves behind get
   SIGTERM, and are killed after the grace. If lidwatch is killed, they're all killed at once.
+- A process that can't be killed, as under sudo, is given up on, and the report gives its ID. If the
+  job was to be restarted, it isn't, and the run ends with 126. The same goes if lidwatch can't
+  look for such processes.
 - The job can't read from the terminal, and gets no open files but its three standard streams.
 - SIGINT, SIGTERM, SIGHUP and SIGQUIT stop the job as a limit would, and lidwatch then ends by that
   signal, or by the last of several. That holds even if a limit has passed too, or the job has just

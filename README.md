@@ -99,7 +99,8 @@ It's proved of the code around those decisions that:
 - Each decision is given the clocks as they were read after the wait, and the job's end or the
   signal that the wait returned. Lidwatch tries to send each signal that's decided on, and sends no
   other itself.
-- The job is only started again once the last copy is reported to have ended, and never after a stop.
+- The job is only started again once the last copy is reported to have ended and a search has then
+  found none of its processes, and never after a stop.
 - The exit code for each outcome is the one given above.
 - The report's table has one row for each stretch, gap and recorded event, with each event under
   the stretch in which it was noticed. Each rule that came due is recorded once, and is marked
@@ -109,8 +110,8 @@ It's proved of the code around those decisions that:
 
 - **The processes that a job leaves behind.** Stet's runtime finds them, times their grace, kills
   them, and reports the job's end once they've gone, so the proofs stop there. test/leftovers.sh
-  checks that neither sleep nor the calendar uses up that grace. A process that can't be killed, as
-  under sudo, is given up on, and could then meet a restarted job.
+  checks that neither sleep nor the calendar uses up that grace, and test/survivors.sh that the
+  search finds one that the runtime gave up on or lost track of.
 - **Waking on time.** The proof is about the wait that's asked for. No clock is read while the
   report's file is being saved, so a stalled disk holds up an action until the save is over.
 - Reading the clocks, parsing the options, and working out a calendar limit's moment.

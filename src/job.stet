@@ -11,7 +11,7 @@ pub fn Job.start(self) -> exec.Child {
     input: :discard,
     output: :inherit,
     error: :inherit,
-    // A tree has ended only once all of its processes have, so none of them can meet a later copy.
+    // A tree has ended only once all of its processes have, but for those in survivors.stet.
     group: :tree(0s),
     ends_group: :after(@grace),
   }

@@ -13,6 +13,7 @@ pub type Event =
   | sent(unix.SignalKind)
   | not_sent(unix.SignalKind, Text)
   | ended(JobEnd)
+  | survived(List<Int>)  // These processes were still running after the job's end.
   | not_saved(Text)
 
 // `span` is the position in the timeline of the awake stretch in which the event was noticed, and

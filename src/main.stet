@@ -9,6 +9,7 @@ import system
 import zone
 import ./job
 import ./supervisor
+import ./survivors
 import ./options { Options }
 import ./outcome { own_failure_code }
 import ./runner { Runner, caught_signals }
@@ -18,6 +19,10 @@ claim before job.Job.start {
   after job.Job.start returned _ {
     job.wait_for_end returned some(_) and supervisor.Supervisor.decide returned :start_again
   }
+}
+
+claim before job.Job.start {
+  after job.wait_for_end returned some(_) { last survivors.Lookout.survivors returned some([]) }
 }
 
 claim before job.Job.start { supervisor.Supervisor.decide never returned :finish(_) }

@@ -128,6 +128,7 @@ fn Report.describe(self, event: Event) -> Text {
     :sent(signal) => "sent the job {signal_name(signal)}"
     :not_sent(signal, cause) => "couldn't send the job {signal_name(signal)}: {cause}"
     :ended(end) => describe_end(end)
+    :survived(pids) => "the job left processes running: {pids.map(pid => "{pid}").join(", ")}"
     :not_saved(cause) => "couldn't save the report: {cause}"
   }
 }

@@ -11,6 +11,7 @@ import ./report { Report }
 import ./report_file { ReportFile }
 import ./rules { Rule }
 import ./supervisor { Look, Supervisor }
+import ./survivors { Lookout }
 
 pub data Plan { job: Job, rules: List<Rule>, refresh_signal: unix.SignalKind, here: Zone }
 
@@ -34,14 +35,28 @@ pub fn Runner.new(plan: Plan, report_path: Path?) -> Runner {
 }
 
 pub fn Runner.run(edit self, signals: sockets.SignalQueue) -> Outcome {
-  // The run finishes as the supervisor said, unless the job couldn't be started.
+  // The run finishes as the supervisor said, unless the job couldn't be started, or it wasn't safe
+  // to start it again.
   claim (result is :not_started(_) and Job.start failed)
     or (last Supervisor.decide returned order and order == :finish(result))
+    or (result is :not_started(_)
+      and last Supervisor.decide returned :start_again
+      and not (last Lookout.survivors returned some([])))
 
+  lookout = Lookout.new()
   loop {
     child = @plan.job.start() catch StartFailure(cause) { return :not_started(cause) }
     @supervisor.note(:started)
-    if @follow(child, signals) is some(ending) { return ending }
+    ending = @follow(child, signals)
+
+    left = lookout.survivors()
+    if left is some(pids) and not pids.is_empty() { @supervisor.note(:survived(pids)) }
+    if ending is some(reached) { return reached }
+    match left {
+      some([]) => {}
+      some(_) => return :not_started(:refused("its last copy is still running"))
+      none => return :not_started(:refused("its last copy may still be running"))
+    }
   }
 }
 
