@@ -1,0 +1,19 @@
+#!/bin/sh
+# Checks that a report that's slow to save doesn't hold up the job's limits.
+set -eu
+. "$(dirname "$0")/helpers.sh"
+
+# Each job's limit passes well before this.
+job='sleep 3.5; echo overran'
+
+# The report goes to a pipe that the job has filled, and that nobody reads for a while.
+limits='--awake 0.5s=continue --awake 1s'
+"$PROGRAM" --report /dev/stderr $limits sh -c "yes >&2 & $job" 2>&1 > out | { sleep 5; tail > err; }
+expect_no_text out overran
+expect_text err 'sent the job SIGTERM'
+
+# Each save has two syncs, so the job starts after 4s, and the next save lasts until 8s.
+use_strace -e trace=fsync,fdatasync -e inject=fsync,fdatasync:delay_enter=2s
+expect_exit 124 --report report --awake 5s sh -c "$job"
+expect_no_text out overran
+expect_text report 'stopped, because the awake limit of 5s passed'
