@@ -294,12 +294,29 @@ test "if the report's folder disappears, the job goes on and the report is print
   expect printed().count("couldn't save the report") == 1
 }
 
-test "a slow save isn't added to the wait, and a limit that passes during it acts as it ends" {
-  // The third sync belongs to the save that follows the job's start.
-  (fault, stopped_at) =
-    each(("slow(Disk.sync_yielding, 3, 700ms)", 1s), ("slow(Disk.sync_yielding, 3, 5s)", 5s))
-  expect simulate(replay: fault, () => timed("--report report --awake 1s maps"))
-    == (124, stopped_at)
+test "whichever save is slow, the job is signaled on time and the last report is the one kept" {
+  // The first two syncs come before the job starts.
+  fault = "slow(Disk.sync_yielding, {each(3..=12)}, {each("700ms", "5s", "1m")})"
+  limits = "--awake 1s=refresh --awake 2s=restart --grace 1s --awake 4s"
+  var seen = List<Int>()
+  sim.set_max_delay(0ms)
+  (_, code) = simulate(
+    replay: fault,
+    () => tasks.all(
+      () => {
+        _ = tasks.sleep(10ms)
+        for _ in 0..5 {
+          _ = tasks.sleep(1s)
+          seen.push(Exec.signals.size)
+        }
+      },
+      () => lidwatch("--report report {limits} stubborn"),
+    ),
+  )
+
+  expect code == 124 and seen == [1, 3, 4, 6, 7]
+  expect Exec.signals == [:hup, :term, :cont, :kill, :term, :cont, :kill]
+  expect saved().contains("Result:  stopped, because the awake limit of 4s passed")
 }
 
 test "whichever save fails, the job is stopped on time and the report isn't lost" {

@@ -18,7 +18,6 @@ pub data Plan { job: Job, rules: List<Rule>, refresh_signal: unix.SignalKind, he
 // Ctrl-Z is caught only to be ignored. It would pause lidwatch and leave the job without limits.
 pub const caught_signals: List<unix.SignalKind> = [:int, :term, :hup, :quit, :tstp]
 
-// It prints nothing, since a reader who stalled would then hold up the limits.
 pub type Runner { plan: Plan, supervisor: Supervisor, file: ReportFile? }
 
 // The limits count from this call.
@@ -62,6 +61,11 @@ pub fn Runner.run(edit self, signals: sockets.SignalQueue) -> Outcome {
 
 // Follows one copy of the job until it has ended. Returns none if it's to be started again.
 fn Runner.follow(edit self, child: exec.Child, signals: sockets.SignalQueue) -> Outcome? {
+  // A disk or a reader that stalled would hold up the limits.
+  claim never uses files
+  claim never uses Stdout
+  claim never uses Log
+
   // It waits for as long as the supervisor said, and then tells it just what was seen.
   claim before sockets.SignalQueue.next(_, wait) { last Supervisor.patience returned wait }
   claim before Supervisor.decide(_, look) {
