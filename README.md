@@ -101,6 +101,7 @@ It's proved of the code around those decisions that:
   other itself.
 - The job is only started again once the last copy is reported to have ended and a search has then
   found none of its processes, and never after a stop.
+- The loop that follows the job touches no file and prints nothing.
 - The exit code for each outcome is the one given above.
 - The report's table has one row for each stretch, gap and recorded event, with each event under
   the stretch in which it was noticed. Each rule that came due is recorded once, and is marked
@@ -112,8 +113,8 @@ It's proved of the code around those decisions that:
   them, and reports the job's end once they've gone, so the proofs stop there. test/leftovers.sh
   checks that neither sleep nor the calendar uses up that grace, and test/survivors.sh that the
   search finds one that the runtime gave up on or lost track of.
-- **Waking on time.** The proof is about the wait that's asked for. No clock is read while the
-  report's file is being saved, so a stalled disk holds up an action until the save is over.
+- **Waking on time.** The proof is about the wait that's asked for. test/slow_disk.sh checks that
+  the thread that saves the report doesn't hold up the loop.
 - Reading the clocks, parsing the options, and working out a calendar limit's moment.
 - The rest of the report's wording, its times and totals, and printing and saving it.
 - Ending by the signal that was received, and the exit code 125.

@@ -294,6 +294,20 @@ test "if the report's folder disappears, the job goes on and the report is print
   expect printed().count("couldn't save the report") == 1
 }
 
+test "each outage of the report's folder is noted once" {
+  io.make_folders("card")
+  code = lidwatch_and("--report card/report maps", [], 10s, () => {
+    for _ in 0..2 {
+      io.remove_tree("card") catch e { panic("{e}") }
+      _ = tasks.sleep(70s)
+      io.make_folders("card") catch e { panic("{e}") }
+      _ = tasks.sleep(70s)
+    }
+  })
+
+  expect code == 0 and io.read_text("card/report").count("couldn't save the report") == 2
+}
+
 test "whichever save is slow, the job is signaled on time and the last report is the one kept" {
   // The first two syncs come before the job starts.
   fault = "slow(Disk.sync_yielding, {each(3..=12)}, {each("700ms", "5s", "1m")})"

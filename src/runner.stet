@@ -1,5 +1,6 @@
 // The event loop. It waits, reads the clocks, and carries out the supervisor's order.
 import exec
+import io
 import sockets
 import tasks
 import unix
@@ -8,7 +9,7 @@ import ./clocks
 import ./job { Job }
 import ./outcome { Outcome, StartFailure }
 import ./report { Report }
-import ./report_file { ReportFile }
+import ./report_file { Drafts, Mark, Tray }
 import ./rules { Rule }
 import ./supervisor { Look, Supervisor }
 import ./survivors { Lookout }
@@ -18,7 +19,7 @@ pub data Plan { job: Job, rules: List<Rule>, refresh_signal: unix.SignalKind, he
 // Ctrl-Z is caught only to be ignored. It would pause lidwatch and leave the job without limits.
 pub const caught_signals: List<unix.SignalKind> = [:int, :term, :hup, :quit, :tstp]
 
-pub type Runner { plan: Plan, supervisor: Supervisor, file: ReportFile? }
+pub type Runner { plan: Plan, supervisor: Supervisor, report_path: Path?, drafted: Mark }
 
 // The limits count from this call.
 pub fn Runner.new(plan: Plan, report_path: Path?) -> Runner {
@@ -26,14 +27,32 @@ pub fn Runner.new(plan: Plan, report_path: Path?) -> Runner {
     all_rules == plan.rules and grace == plan.job.grace
   }
 
-  Runner {
-    plan,
-    supervisor: Supervisor.new(clocks.read(), plan.rules, plan.job.grace),
-    file: report_path.map(path => ReportFile.new(path)),
+  supervisor = Supervisor.new(clocks.read(), plan.rules, plan.job.grace)
+  Runner { plan, drafted: Mark.of(supervisor), supervisor, report_path }
+}
+
+// Returns once the run has ended, and so has any save that was under way.
+pub fn Runner.run(edit self, signals: sockets.SignalQueue) -> Outcome {
+  claim last Runner.run_copies returned reached and result == reached
+
+  with Drafts = Tray.new() {
+    // Only the first side runs in main's own task, and only it may edit what it captures.
+    (_, (finished, ending)) = tasks.race(
+      () => report_file.save_drafts(@report_path),
+      () => {
+        var run = copy self
+        reached = run.run_copies(signals)
+        (run, reached)
+      },
+    )
+
+    self = finished
+    @note_failed_saves()
+    ending
   }
 }
 
-pub fn Runner.run(edit self, signals: sockets.SignalQueue) -> Outcome {
+fn Runner.run_copies(edit self, signals: sockets.SignalQueue) -> Outcome {
   // The run finishes as the supervisor said, unless the job couldn't be started, or it wasn't safe
   // to start it again.
   claim (result is :not_started(_) and Job.start failed)
@@ -108,7 +127,7 @@ fn Runner.follow(edit self, child: exec.Child, signals: sockets.SignalQueue) -> 
   loop {
     @keep_report_current()
 
-    // Starting the job or saving the report may have taken a while since the last look.
+    // Starting the job or drafting the report may have taken a while since the last look.
     patience = @supervisor.patience(clocks.read())
     (ended, received) =
       tasks.race(() => job.wait_for_end(child), () => signals.next(wait: patience))
@@ -155,17 +174,17 @@ pub fn Runner.report(self, ending: Outcome?) -> Text {
 }
 
 // Does nothing if no file was asked for.
-pub fn Runner.save_report(edit self, ending: Outcome?) {
-  text = @report(ending)
-  if edit @file is some(file) { file.save(@supervisor, text) }
+pub fn Runner.save_report(self, ending: Outcome?) {
+  if @report_path is some(path) { io.save(path, @report(ending)) }
 }
 
-// A full disk is no reason to abandon the job, so a failure is only noted, once for each outage.
 fn Runner.keep_report_current(edit self) {
-  file = @file else return
-  if not file.is_behind(@supervisor) { return }
-  was_failing = file.has_failed
-  @save_report(none) catch e {
-    if not was_failing { @supervisor.note(:not_saved("{e.reason}")) }
-  }
+  @note_failed_saves()
+  if @report_path is none or not @drafted.is_behind(@supervisor) { return }
+  @drafted = Mark.of(@supervisor)
+  Drafts.post(@report(none))
+}
+
+fn Runner.note_failed_saves(edit self) {
+  for cause in Drafts.take_failures() { @supervisor.note(:not_saved(cause)) }
 }

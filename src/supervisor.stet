@@ -62,7 +62,7 @@ spec fn Supervisor.needs_a_look(self, now: Reading, wait: Duration) -> Bool {
 }
 
 // Returns how long to wait from `now` for the next look, unless the job ends or a signal comes
-// first. It's zero if that look is overdue, as it may be after a slow save.
+// first. It's zero if that look is overdue, as it may be after a slow start.
 pub fn Supervisor.patience(self, now: Reading) -> Duration {
   require now.follows(@timeline.latest)
   claim 0s <= result <= 1s
