@@ -157,6 +157,14 @@ test "a signal stops the job, even during a restart, and then ends lidwatch" {
   expect Signals.exit_signal == signal
 }
 
+test "a signal during the last save still ends lidwatch" {
+  Signals.after(5m + 1s, :int)
+
+  // The job's start and each of its first four minutes are saved too, with two syncs each.
+  _ = simulate(replay: "slow(Disk.sync_yielding, 13, 5s)", () => timed("--report report maps"))
+  expect Signals.exit_signal == :int
+}
+
 test "Ctrl-Z is ignored" {
   Signals.after(5s, :tstp)
   expect timed("maps") == (0, 5m)
