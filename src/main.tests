@@ -165,6 +165,25 @@ test "a signal during the last save still ends lidwatch" {
   expect Signals.exit_signal == :int
 }
 
+test "whenever signals come before lidwatch has finished, it ends by the last, but for Ctrl-Z" {
+  // These syncs are those of the saves after the job's start and after its end. Either one keeps
+  // lidwatch there for 9s, however soon the job ends.
+  fault = "slow(Disk.sync_yielding, {each(3, 4, 5, 6)}, 9s)"
+  Exec.register("maps", Script { steps: [:sleep(500ms)] })
+  first_at = each(250ms, 500ms, 750ms, 8s)
+  (sent, expected) = each<(List<unix.SignalKind>, unix.SignalKind?)>(
+    ([:int], :int),
+    ([:hup, :term], :term),
+    ([:quit, :tstp], :quit),
+    ([:tstp], none),
+  )
+  apart = each(0ms, 400ms)
+  for at, signal in sent { Signals.after(first_at + apart * at, signal) }
+
+  _ = simulate(replay: fault, () => timed("--report report maps"))
+  expect Signals.exit_signal == expected and not saved().contains("wasn't over")
+}
+
 test "Ctrl-Z is ignored" {
   Signals.after(5s, :tstp)
   expect timed("maps") == (0, 5m)
