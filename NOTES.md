@@ -41,7 +41,8 @@ SPEC.md is a brief, so these were decided without the owner.
 - The job can't read from the terminal, and gets no open files but its three standard streams.
 - SIGINT, SIGTERM, SIGHUP and SIGQUIT stop the job as a limit would, and lidwatch then ends by that
   signal, or by the last of several. That holds even if a limit has passed too, or the job has just
-  ended. Ctrl-Z is ignored, since it would leave the job running without limits.
+  ended, though one that comes after the end was noticed isn't in the report. Ctrl-Z is ignored,
+  since it would leave the job running without limits.
 - The result names the rule that stopped the job, and not one that passed while it was quitting.
 - If the report's file can't be written at the start, the job isn't started. A later failure doesn't
   disturb the job. If the last save fails, the report is printed and the exit code is 125.

@@ -6,6 +6,7 @@ import exec
 import io
 import sockets
 import system
+import unix
 import zone
 import ./job
 import ./supervisor
@@ -44,10 +45,17 @@ fn supervise(given: Options) -> u8 {
   run.save_report(none)
 
   // The last save is made while signals are still caught, so that a second Ctrl-C can't lose it.
-  var save_failure: io.Error? = none
+  var save_failure: io.Error? = none, received: unix.SignalKind? = none
   ending = sockets.receive_signals(caught_signals, signals => {
     reached = run.run(signals)
     run.save_report(reached) catch e { save_failure = e }
+
+    // Signals that came after the job's end are still in the queue.
+    if reached is :interrupted(signal) { received = signal }
+    while signals.next(wait: 0s) is some(signal) {
+      if signal is not :tstp { received = signal }
+    }
+
     reached
   })
 
@@ -56,7 +64,7 @@ fn supervise(given: Options) -> u8 {
   }
 
   // Shells expect a program to end by the signal that it received.
-  if ending is :interrupted(signal) { Signals.exit_with_signal(signal) }
+  if received is some(signal) { Signals.exit_with_signal(signal) }
   if save_failure is some(e) { fail e }
   ending.exit_code()
 }
