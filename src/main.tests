@@ -239,6 +239,12 @@ test "a rule is reported as outranked by a stronger action that's already under 
   expect printed().contains("the awake limit of 1m 5s passed: restart (outranked)")
 }
 
+test "a report that can't be printed is a failure, unless its reader has left" {
+  (cause, code) = each<(system.FsError, u8)>((:full, 125), (:other, 125), (:closed, 0))
+  Stderr.write.answer_next(:failed(cause))
+  expect lidwatch("maps") == code
+}
+
 fn saved() -> Text { io.read_text("report") }
 
 test "a report that's saved isn't printed" {

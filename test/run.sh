@@ -75,5 +75,13 @@ expect_text report "the run wasn't over"
 expect_exit 124 --calendar "$(date -u -d '3 seconds' +%FT%TZ)" sleep 60
 expect_text err 'stopped, because the calendar limit'
 
+# A report that's lost to a full disk is a failure, but not one that its reader didn't wait for.
+code=0
+"$PROGRAM" true 2> /dev/full || code=$?
+[ "$code" = 125 ]
+{ "$PROGRAM" sh -c 'until [ -e left ]; do sleep 0.1; done; exit 3' || echo $? > code; } 2>&1 |
+  { exec <&-; touch left; }
+expect_text code 3
+
 expect_exit 0 --help
 expect_text out usage
