@@ -45,6 +45,7 @@ SPEC.md is a brief, so these were decided without the owner.
   since it would leave the job running without limits.
 - The result names the rule that stopped the job, and not one that passed while it was quitting.
 - If the report's file can't be written at the start, the job isn't started. A later failure doesn't
-  disturb the job. If the last save fails, the report is printed and the exit code is 125.
+  disturb the job. If the last save fails, the report is printed and the exit code is 125. It's 125
+  too if the report can't be printed, unless that's because its reader has left, as `head` does.
 - A slow save holds up no limit or signal, but lidwatch doesn't exit until the last one is over. The
   first save comes before the job starts, and its time counts toward the limits.

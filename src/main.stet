@@ -2,6 +2,7 @@
 //
 // Supervises a job on a laptop that often sleeps.
 import cli
+import error
 import exec
 import io
 import sockets
@@ -59,13 +60,21 @@ fn supervise(given: Options) -> u8 {
     reached
   })
 
-  if given.report is none or save_failure is not none {
-    io.print_error(run.report(ending).trim_end())
+  printed = if given.report is none or save_failure is not none {
+    Stderr.write(run.report(ending))
+  } else {
+    :done
   }
 
   // Shells expect a program to end by the signal that it received.
   if received is some(signal) { Signals.exit_with_signal(signal) }
   if save_failure is some(e) { fail e }
+
+  // A reader that has left, as `head` does, didn't want the report.
+  if printed is :failed(cause) and cause is not :closed {
+    fail error.other("couldn't print the report: {cause}")
+  }
+
   ending.exit_code()
 }
 
