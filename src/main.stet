@@ -33,6 +33,8 @@ claim never uses Exec.spawn except [job.Job.start]
 // One supervisor sees the whole run, and the job is only signaled where its orders are carried out.
 claim before supervisor.Supervisor.new { supervisor.Supervisor.new never called }
 claim never uses Exec.signal except [Runner.follow]
+claim never uses Exec.signal_adopted
+claim never uses ProcessControl
 
 fn supervise(given: Options) -> u8 {
   claim if succeeds {

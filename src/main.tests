@@ -134,8 +134,9 @@ test "of the limits that pass during one sleep, only the strongest acts" {
 }
 
 test "a refresh sends the chosen signal to the job alone" {
-  expect lidwatch("--awake 1m=refresh --refresh-signal usr2 stubborn") == 0
-  expect Exec.signal.calls.map(call => (call.args.kind, call.args.group)) == [(:usr2, false)]
+  signal = each<unix.SignalKind>(:hup, :usr1, :usr2)
+  expect lidwatch("--awake 1m=refresh --refresh-signal {signal.name} stubborn") == 0
+  expect Exec.signal.calls.map(call => (call.args.kind, call.args.group)) == [(signal, false)]
 }
 
 test "a restart doesn't renew the allowance" {

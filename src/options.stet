@@ -110,7 +110,10 @@ pub fn Options.plan(self, now: Moment, here: Zone) -> Plan {
     }
   }
 
-  claim if succeeds { result.job.grace == @grace }
+  claim if succeeds {
+    result.job.grace == @grace and result.refresh_signal == @refresh_signal.kind
+  }
+
   claim if @calendar.is_empty() { succeeds }
 
   var all = List<Rule>()

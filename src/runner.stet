@@ -35,6 +35,9 @@ pub fn Runner.new(plan: Plan, report_path: Path?) -> Runner {
 pub fn Runner.run(edit self, signals: sockets.SignalQueue) -> Outcome {
   claim last Runner.run_copies returned reached and result == reached
 
+  // What the run recorded is kept for the last report.
+  claim every Runner.run_copies(run, _) returned _ { keeps_the_record(@supervisor, run.supervisor) }
+
   with Drafts = Tray.new() {
     // Only the first side runs in main's own task, and only it may edit what it captures.
     (_, (finished, ending)) = tasks.race(
@@ -112,6 +115,11 @@ fn Runner.follow(edit self, child: exec.Child, signals: sockets.SignalQueue) -> 
     }
   }
 
+  // No order is carried out twice.
+  claim before Exec.signal(_, kind, _) {
+    after Exec.signal(_, earlier, _) returned _ { earlier != kind or Supervisor.decide called }
+  }
+
   claim before Supervisor.decide {
     after Supervisor.decide returned order {
       match order {
@@ -186,5 +194,18 @@ fn Runner.keep_report_current(edit self) {
 }
 
 fn Runner.note_failed_saves(edit self) {
-  for cause in Drafts.take_failures() { @supervisor.note(:not_saved(cause)) }
+  claim keeps_the_record(@supervisor, old @supervisor)
+
+  for cause in Drafts.take_failures() {
+    invariant keeps_the_record(@supervisor, old @supervisor)
+
+    @supervisor.note(:not_saved(cause))
+  }
+}
+
+// Whether `later` has the same stretches and gaps as `earlier`, and all of its events.
+spec fn keeps_the_record(later: Supervisor, earlier: Supervisor) -> Bool {
+  later.timeline.spans == earlier.timeline.spans
+    and later.journal.size >= earlier.journal.size
+    and later.journal[..earlier.journal.size] == earlier.journal
 }
