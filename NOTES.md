@@ -10,7 +10,18 @@ SPEC.md is a brief, so these were decided without the owner.
 - **Is a rule "outranked" if the job has just ended by itself?** Only if the job is started again,
   or a stop keeps it from being. Otherwise no action is taken, so no rule is marked.
 - **Should a run outlive a power cut?** It doesn't. The uptime starts again at each boot, so only
-  the calendar would be left to measure elapsed time by.
+  the calendar would be left to measure elapsed time by. Running the same command again replaces
+  the report that the power cut left.
+- **Is a job done when its first process succeeds, if a helper lingers?** No. A limit that passes
+  during that helper's grace still gives 124, or restarts the job. The alternative is to count it
+  as done, but Stet's runtime doesn't say when the first process ends.
+- **Should a restart wait for a process that can't be killed?** It doesn't, and the run ends, since
+  one under sudo may never go. Waiting would suit one that's only stuck on a slow disk.
+- **Should lidwatch leave the terminal's job control?** It doesn't, so that Ctrl-C works. But if
+  it's in a background pipeline and another program there reads the terminal, it's paused too, and
+  the job runs without limits until `fg`. Stet can't catch that signal.
+- **Should `--report` refuse the file that the job's output goes to?** It doesn't, so with
+  `--report log ... > log` the report replaces that output.
 
 ## Rules that must always hold
 1. Sleep never uses up my awake-time allowance, nor the time that my job, or any process that it
@@ -32,13 +43,16 @@ SPEC.md is a brief, so these were decided without the owner.
   just passed. One that was asked to quit never counts as a success, even if it exits with 0.
 - While the job is quitting, a refresh or another restart adds nothing, but a stop cancels the
   restart.
-- A refresh goes to the job's first process alone. SIGTERM goes to its whole process group.
+- A refresh goes to the job's first process alone. SIGTERM goes to all of its processes, and is
+  followed by SIGCONT in case they're paused. With a grace of over a minute, those that outlive the
+  first process may get a second SIGTERM after that minute.
 - The job counts as running until its last process has gone. Those that it leaves behind get
   SIGTERM, and are killed after the grace. If lidwatch is killed, they're all killed at once.
 - A process that can't be killed, as under sudo, is given up on, and the report gives its ID. If the
   job was to be restarted, it isn't, and the run ends with 126. The same goes if lidwatch can't
   look for such processes.
-- The job can't read from the terminal, and gets no open files but its three standard streams.
+- The job gets no open files but its three standard streams. If it reads from the terminal, as for a
+  password, it's paused. The report doesn't say so, and that time counts as awake.
 - SIGINT, SIGTERM, SIGHUP and SIGQUIT stop the job as a limit would, and lidwatch then ends by that
   signal, or by the last of several. That holds even if a limit has passed too, or the job has just
   ended, though one that comes after the end was noticed isn't in the report. Ctrl-Z is ignored,

@@ -40,7 +40,7 @@ The job's output passes through. Its input is empty, since a restart couldn't re
 
 The exit code is the job's own, or 128 plus the signal that ended it. Otherwise it's 124 if a limit
 or a rule stopped the job, 125 if lidwatch itself failed or was given a wrong option, 126 if the job
-couldn't be run, and 127 if it wasn't found.
+couldn't be run or safely restarted, and 127 if it wasn't found.
 
 ## The report
 
@@ -97,8 +97,8 @@ It's proved of the code around those decisions that:
 
 - Each limit or rule on the parsed command line becomes one rule, with its own clock and action.
 - Each decision is given the clocks as they were read after the wait, and the job's end or the
-  signal that the wait returned. Lidwatch tries to send each signal that's decided on, and sends no
-  other itself.
+  signal that the wait returned. Lidwatch tries to send each signal that's decided on, just once,
+  and sends no other itself but a SIGCONT when the job is asked to quit.
 - The job is only started again once the last copy is reported to have ended and a search has then
   found none of its processes, and never after a stop.
 - The loop that follows the job touches no file and prints nothing.
@@ -121,7 +121,7 @@ It's proved of the code around those decisions that:
 
 The tests compare whole simulated runs with a model, down to the events in the report. Their jobs
 succeed, fail, quit at once or refuse to, and some runs are interrupted. The scripts run the built
-program on real processes, with the kernel's clock readings shifted as a sleep would shift them.
-None really suspends a machine.
+program on real processes, with the kernel's clock readings shifted as a sleep would shift them, or
+with its system calls slowed or refused. None really suspends a machine.
 
 That the running clock and the uptime never go back is checked at run time, against the last look.

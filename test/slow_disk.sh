@@ -12,7 +12,7 @@ limits='--awake 0.5s=continue --awake 1s'
 expect_no_text out overran
 expect_text err 'sent the job SIGTERM'
 
-# Each save has two syncs and a rename, so the job starts after 4s, and the next save lasts until 8s.
+# A save has two syncs and a rename, so the job starts after 4s, and the next save lasts until 8s.
 for stall in fsync,fdatasync:delay_enter=2s /^rename:delay_enter=4s; do
   use_strace -e "trace=${stall%:*}" -e "inject=$stall"
   expect_exit 124 --report report --awake 5s sh -c "$job"
