@@ -196,11 +196,7 @@ fn Runner.keep_report_current(edit self) {
 fn Runner.note_failed_saves(edit self) {
   claim keeps_the_record(@supervisor, old @supervisor)
 
-  for cause in Drafts.take_failures() {
-    invariant keeps_the_record(@supervisor, old @supervisor)
-
-    @supervisor.note(:not_saved(cause))
-  }
+  for cause in Drafts.take_failures() { @supervisor.note(:not_saved(cause)) }
 }
 
 // Whether `later` has the same stretches and gaps as `earlier`, and all of its events.
