@@ -1,40 +1,44 @@
 # Notes
 
 ## Open questions
-SPEC.md is a brief, so these were decided without the owner.
+These are about `--resume`, and were decided without the owner.
 
-- **Does a restart renew the limits?** No. They count from the start of the whole run, so a job
-  that keeps being restarted still has to finish within its allowance.
-- **What if the job ends just as the laptop wakes, before it can be restarted?** If it succeeded,
-  it's done. If it failed, the sleep may have broken it, so the restart goes ahead.
-- **Is a rule "outranked" if the job has just ended by itself?** Only if the job is started again,
-  or a stop keeps it from being. Otherwise no action is taken, so no rule is marked.
-- **Should a run outlive a power cut?** It doesn't. The uptime starts again at each boot, so only
-  the calendar would be left to measure elapsed time by. Running the same command again replaces
-  the report that the power cut left.
-- **Is a job done when its first process succeeds, if a helper lingers?** No. A limit that passes
-  during that helper's grace still gives 124, or restarts the job. The alternative is to count it
-  as done, but Stet's runtime doesn't say when the first process ends.
-- **Should a restart wait for a process that can't be killed?** It doesn't, and the run ends, since
-  one under sudo may never go. Waiting would suit one that's only stuck on a slow disk.
-- **Should lidwatch leave the terminal's job control?** It doesn't, so that Ctrl-C works. But if
-  it's in a background pipeline and another program there reads the terminal, it's paused too, and
-  the job runs without limits until `fg`. Stet can't catch that signal.
-- **Should `--report` refuse the file that the job's output goes to?** It doesn't, so with
-  `--report log ... > log` the report replaces that output.
+- **Has a job "already succeeded" if it exits with 0 just as lidwatch gets a signal?** Yes, if
+  lidwatch hadn't yet asked it to quit. So a job that catches a shutdown's SIGTERM shouldn't exit
+  with 0 unless its work is done.
+- **What if the job fails, and the signal comes during the last save?** The run stays finished, with
+  the job's code, as rule 8 requires. A signal before that save leaves it unfinished.
+- **Should a restart wait until the record is saved?** It doesn't, since a slow save holds up no
+  limit. So a power cut before that save is over can repeat that start's `LIDWATCH_START`.
 
 ## Rules that must always hold
 1. Sleep never uses up my awake-time allowance, nor the time that my job, or any process that it
    leaves behind, is given to quit.
-2. Changing the calendar never alters an elapsed-time limit, and is never taken for a sleep.
+2. Changing the calendar, even while the laptop is off, never alters an elapsed-time limit, and is
+   never taken for a sleep.
 3. When several limits pass during one sleep, only the strongest action is taken.
-4. The awake stretches and the gaps in the report cover the run, without overlap.
+4. The awake stretches, the gaps and the times off in the report cover the run, without overlap.
 5. A limit that has passed is never missed, and never acts twice.
 6. Two copies of my job never run at once, and a job that's been stopped is never started again.
+7. However often a run is cut off and carried on, no saved awake time is given back, and time off
+   uses none of my awake allowance.
+8. A run saved as finished never starts its job again, and one `--resume` FILE never has two copies
+   running.
 
 ## Other rules
-- A calendar limit that has already passed is refused before the job starts, since the laptop's date
-  may be wrong. So is an unknown time zone.
+- A restart doesn't renew the limits, so a job that keeps being restarted still has to finish within
+  its allowance.
+- If the job ends just as the laptop wakes, before it can be restarted, it's done if it succeeded.
+  If it failed, the sleep may have broken it, so the restart goes ahead.
+- If the job has just ended by itself, a rule is only marked "outranked" if the job is started
+  again, or a stop keeps it from being.
+- A job isn't done while a helper lingers, even if its first process has succeeded. A limit that
+  passes during that helper's grace still gives 124, or restarts the job.
+- Lidwatch stays under the terminal's job control, so that Ctrl-C works. In a background pipeline
+  where another program reads the terminal, it's paused too, and the job has no limits until `fg`.
+- `--report` doesn't refuse the file that the job's output goes to, and replaces that output.
+- In a new run, a calendar limit that has already passed is refused before the job starts, since the
+  laptop's date may be wrong. An unknown time zone is always refused.
 - A calendar limit becomes a fixed moment at the start. If summer time repeats it, it's the first
   one still to come, and if summer time skips it, it moves forward with the clocks.
 - A sleep rule looks at each sleep by itself. Short sleeps don't add up, and a `continue` rule for
@@ -49,8 +53,8 @@ SPEC.md is a brief, so these were decided without the owner.
 - The job counts as running until its last process has gone. Those that it leaves behind get
   SIGTERM, and are killed after the grace. If lidwatch is killed, they're all killed at once.
 - A process that can't be killed, as under sudo, is given up on, and the report gives its ID. If the
-  job was to be restarted, it isn't, and the run ends with 126. The same goes if lidwatch can't
-  look for such processes.
+  job was to be restarted, it isn't, and the run ends with 126 without waiting for it. The same goes
+  if lidwatch can't look for such processes.
 - The job gets no open files but its three standard streams. If it reads from the terminal, as for a
   password, it's paused. The report doesn't say so, and that time counts as awake.
 - SIGINT, SIGTERM, SIGHUP and SIGQUIT stop the job as a limit would, and lidwatch then ends by that
@@ -63,3 +67,21 @@ SPEC.md is a brief, so these were decided without the owner.
   too if the report can't be printed, unless that's because its reader has left, as `head` does.
 - A slow save holds up no limit or signal, but lidwatch doesn't exit until the last one is over. The
   first save comes before the job starts, and its time counts toward the limits.
+
+### With `--resume`
+- The record is saved like the report, by the last two rules above, and before it. A slow save of
+  one doesn't hold up the other, until the last saves.
+- A run is finished once the job has ended by itself and isn't to be restarted, or a stop has come
+  due, even while the job was quitting for a signal. Its report then gives that as the result.
+- Time off runs from the last save. It's never awake time and triggers no sleep rule. It counts as
+  elapsed, or as zero after a boot. Clocks that are behind the record's also mean a boot.
+- Limits that passed in the time off come due together, and the weaker ones are marked "outranked".
+  A stop gives 124 without a start, and a refresh or a restart is met by the start itself.
+- Limits and sleep rules are compared by meaning and in any order, so `90m` is `1.5h=stop`. But
+  `06:00` differs from a date, even one for the same moment. The working folder isn't compared.
+- A start that failed isn't counted in `LIDWATCH_START`.
+- FILE has to be writable, even if its run is finished. If it's removed during the run, the next
+  save makes it again. If another file has taken its place, saves fail and leave that one alone.
+- If a process from FILE's last copy of the job is still running after 2s, the job isn't started,
+  and the exit code is 126. Lidwatch goes by the saved IDs of the job's process group and of those
+  that it gave up on, so a later process with such an ID is taken for one of them.
