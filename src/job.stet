@@ -5,8 +5,10 @@ import ./outcome { JobEnd, StartFailure }
 // `grace` is how long the job's processes have to quit, between SIGTERM and SIGKILL.
 pub data Job { program: Text, arguments: List<Text>, grace: Duration }
 
-pub fn Job.start(self) -> exec.Child {
+// `number` says which start of the run this is, from 1.
+pub fn Job.start(self, number: Int) -> exec.Child {
   options = exec.Start {
+    env: [exec.Variable { name: "LIDWATCH_START", value: "{number}" }],
     // A restarted job would get only what the earlier one had left unread, so none gets any input.
     input: :discard,
     output: :inherit,

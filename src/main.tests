@@ -145,6 +145,18 @@ test "a restart doesn't renew the allowance" {
   expect Exec.calls.size == 2
 }
 
+// Returns what each copy of the job found in LIDWATCH_START.
+fn start_numbers() -> List<Text> {
+  Exec.start_settings
+    .flat_map(start => start.env.filter(given => given.name == "LIDWATCH_START"))
+    .map(given => given.value)
+}
+
+test "the job is told which start it is" {
+  expect lidwatch("--awake 1m=restart --awake 2m=restart --awake 3m=refresh maps") == 129
+  expect start_numbers() == ["1", "2", "3"]
+}
+
 test "the job has its whole grace, even if the lid closes meanwhile" {
   expect timed("--awake 1m --grace 20s stubborn", [Incident { at: 65.5s, asleep: 9h }])
     == (124, 80s)

@@ -66,7 +66,8 @@ fn Runner.run_copies(edit self, signals: sockets.SignalQueue) -> Outcome {
 
   lookout = Lookout.new()
   loop {
-    child = @plan.job.start() catch StartFailure(cause) { return :not_started(cause) }
+    number = @supervisor.journal.count(entry => entry.event is :started) + 1
+    child = @plan.job.start(number) catch StartFailure(cause) { return :not_started(cause) }
     @supervisor.note(:started)
     ending = @follow(child, signals)
 

@@ -15,6 +15,13 @@ expect_exit 137 sh -c 'kill -KILL $$'
 expect_exit 127 ./absent
 expect_exit 126 ./out
 
+# The job is told which start it is, whatever lidwatch was told, and keeps the other variables.
+(
+  export LIDWATCH_START=7 PASTURE=north
+  expect_exit 0 --awake 1s=restart sh -c 'echo $PASTURE $LIDWATCH_START; [ $LIDWATCH_START = 2 ] || sleep 60'
+  [ "$(cat out)" = "$(printf 'north 1\nnorth 2')" ]
+)
+
 # Nothing that the job started outlives it.
 expect_exit 0 sh -c 'setsid sleep 60 & echo $! > helper'
 expect_gone helper
