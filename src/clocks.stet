@@ -9,7 +9,10 @@ import unix
 // The kernel counts nanoseconds in 63 bits, which is under 300 years.
 pub type SinceBoot = Duration where 0s <= it <= 2_628_000h
 
-pub data Reading { running: SinceBoot, uptime: SinceBoot, calendar: Moment }
+// A run that was carried on may have begun before the clocks did.
+pub type ClockTime = Duration where -2_628_000h <= it <= 2_628_000h
+
+pub data Reading { running: ClockTime, uptime: ClockTime, calendar: Moment }
 
 // The clocks are read one after another, but within this time.
 const max_spread = 10ms

@@ -21,3 +21,8 @@ pub fn after(
     calendar: from.calendar + awake + asleep + set_by,
   }
 }
+
+// The clocks have started again, and the calendar has `moved` forward since `from`.
+pub fn after_a_boot(from: Reading, moved: Duration = 0s) -> Reading {
+  Reading { running: 20s, uptime: 20s, calendar: from.calendar + moved }
+}

@@ -20,10 +20,12 @@ pub fn Report.render(self, ending: Outcome?) -> Text {
   elapsed = stopwatch(@timeline.elapsed())
   awake = stopwatch(@total(:awake))
   asleep = stopwatch(@total(:asleep))
+  was_off = @timeline.spans.any(span => span.state is :off | :booted(_))
+  off = if was_off { ", {stopwatch(@total(:off))} off" } else { "" }
   summary: List<List<Text>> = [
     ["Job:", ([@job.program] + @job.arguments).join(" ")],
     ["Result:", if ending is some(known) { @describe_outcome(known) } else { unfinished }],
-    ["Time:", "{elapsed} elapsed, {awake} awake, {asleep} asleep"],
+    ["Time:", "{elapsed} elapsed, {awake} awake, {asleep} asleep{off}"],
   ]
 
   unicode.format_table(summary, []) + "\n" + unicode.format_table(@rows(), [:right, :right])
@@ -94,15 +96,30 @@ fn Report.rows(self) -> List<List<Text>> {
 
 fn Report.cells(self, line: Line) -> List<Text> {
   match line {
-    :span(span) => {
-      what = "{span.state.name} for {words(shown_length(span))}"
-      [stopwatch(span.from), stopwatch(span.to), @date(span.began), what]
-    }
+    :span(span) => [
+      stopwatch(span.from),
+      stopwatch(span.to),
+      @date(span.began),
+      describe_span(span),
+    ]
     :entry(entry) => [stopwatch(entry.at), "", @date(entry.calendar), "  {@describe(entry.event)}"]
   }
 }
 
 fn Report.date(self, moment: Moment) -> Text { @here.format("%F %T %Z", moment) }
+
+fn describe_span(span: Span) -> Text {
+  length = words(shown_length(span))
+  match span.state {
+    :awake => "awake for {length}"
+    :asleep => "asleep for {length}"
+    :off => "off for {length}"
+    :booted(moved) => {
+      direction = if moved < 0s { "back" } else { "forward" }
+      "off, and the laptop booted: the calendar moved {direction} by {words(moved.abs())}"
+    }
+  }
+}
 
 fn Report.describe_outcome(self, ending: Outcome) -> Text {
   match ending {

@@ -1,4 +1,4 @@
-import ./laptop { after, morning }
+import ./laptop { after, after_a_boot, morning }
 
 expect stopwatch(0s) == "0:00:00.0" and stopwatch(26h + 3m + 7.59s) == "26:03:07.5"
 expect words(0s) == "0s" and words(90m) == "1h 30m" and words(26h + 7.25s) == "1d 2h 7.25s"
@@ -16,6 +16,33 @@ test "the totals add up, even for a sleep that's measured a microsecond short" {
   job = Job { program: "maps", arguments: [], grace: 1s }
   text = Report { job, timeline, journal: [], here: Zone.new_utc() }.render(none)
   expect text.contains("2:00:01.0 elapsed, 0:00:01.0 awake, 2:00:00.0 asleep")
+}
+
+test "each time off has a row, and the totals still add up" {
+  var timeline = Timeline.new(morning())
+  timeline.advance(after(timeline.latest, awake: 1m))
+  timeline.resume(after(timeline.latest, awake: 5m), has_booted: false)
+  timeline.advance(after(timeline.latest, awake: 2m, asleep: 1h))
+  timeline.resume(after_a_boot(timeline.latest, 9h), has_booted: true)
+  timeline.resume(after_a_boot(timeline.latest, -30m), has_booted: true)
+  job = Job { program: "maps", arguments: [], grace: 1s }
+  expect Report { job, timeline, journal: [], here: Zone.new_utc() }.render(none) == """
+    Job:     maps
+    Result:  the run wasn't over when this was saved
+    Time:    1:08:00.0 elapsed, 0:03:00.0 awake, 1:00:00.0 asleep, 0:05:00.0 off
+
+         From         To  Calendar                 What happened
+    0:00:00.0  0:01:00.0  2027-01-07 08:00:00 UTC  awake for 1m
+    0:01:00.0  0:06:00.0  2027-01-07 08:01:00 UTC  off for 5m
+    0:06:00.0  0:07:00.0  2027-01-07 08:06:00 UTC  awake for 1m
+    0:07:00.0  1:07:00.0  2027-01-07 08:07:00 UTC  asleep for 1h
+    1:07:00.0  1:08:00.0  2027-01-07 09:07:00 UTC  awake for 1m
+    1:08:00.0  1:08:00.0  2027-01-07 09:08:00 UTC  off, and the laptop booted: the calendar moved forward by 9h
+    1:08:00.0  1:08:00.0  2027-01-07 18:08:00 UTC  awake for 0s
+    1:08:00.0  1:08:00.0  2027-01-07 18:08:00 UTC  off, and the laptop booted: the calendar moved back by 30m
+    1:08:00.0  1:08:00.0  2027-01-07 17:38:00 UTC  awake for 0s
+
+    """
 }
 
 data Step { awake_ms: u16, asleep_ms: u16, set_by_seconds: i32 }

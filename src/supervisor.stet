@@ -3,7 +3,7 @@
 part promises
 
 import unix
-import ./clocks { Reading, SinceBoot }
+import ./clocks { ClockTime, Reading }
 import ./journal { Entry, Event }
 import ./outcome { JobEnd, Outcome }
 import ./rules { Action, Progress, Rule }
@@ -21,7 +21,7 @@ pub data Look { now: Reading, ended: JobEnd? = none, interrupt: unix.SignalKind?
 pub type Order = wait | refresh | ask_to_quit | kill | start_again | finish(Outcome)
 
 // `quitting` holds the running clock from when the job was asked to quit.
-type JobState = running | quitting(SinceBoot) | killed
+type JobState = running | quitting(ClockTime) | killed
 
 pub type Supervisor {
   pub readonly timeline: Timeline,

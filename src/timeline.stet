@@ -1,7 +1,11 @@
-// Divides a run into awake stretches and gaps.
+// Divides a run into awake stretches, gaps and times off.
 import ./clocks { Reading }
 
-pub type State = awake | asleep
+pub type State =
+  | awake
+  | asleep
+  | off               // Lidwatch wasn't running.
+  | booted(Duration)  // Nor was the laptop, and the calendar moved forward by this much.
 
 // `from` and `to` are elapsed times since the run began, and `began` is what the calendar said at
 // `from`.
@@ -10,6 +14,7 @@ pub data Span { state: State, from: Duration, to: Duration, began: Moment }
 pub fn Span.length(self) -> Duration { @to - @from }
 
 pub type Timeline {
+  // It's moved when the run is carried on, so that each clock less this is what the run has used.
   pub readonly first: Reading,
   pub readonly latest: Reading,
   pub readonly spans: List<Span>,
@@ -32,6 +37,7 @@ pub fn Timeline.new(start: Reading) -> Timeline {
 }
 
 pub fn Timeline.elapsed(self) -> Duration { @latest.elapsed_since(@first) }
+pub fn Timeline.awake(self) -> Duration { @latest.awake_since(@first) }
 
 // Whether this is `earlier`, brought up to `now`. A sleep adds one gap of exactly its length, and
 // nothing else adds any. What was already there stays, except that the last stretch may grow.
@@ -73,6 +79,40 @@ pub fn Timeline.advance(edit self, now: Reading) {
     @spans[current].to = end
   }
 
+  @latest = now
+}
+
+// Whether this is `earlier`, carried on at `now`. The time off is never awake time. It's elapsed
+// time if the uptime could measure it, and otherwise counts as zero.
+pub spec fn Timeline.resumes(self, earlier: Timeline, now: Reading, has_booted: Bool) -> Bool {
+  off = if has_booted { 0s } else { now.uptime - earlier.latest.uptime }
+  state = if has_booted { State.booted(now.calendar - earlier.latest.calendar) } else { State.off }
+  at = earlier.spans.size
+
+  @latest == now
+    and now.running - @first.running == earlier.latest.running - earlier.first.running
+    and now.uptime - @first.uptime == earlier.latest.uptime - earlier.first.uptime + off
+    and @spans.size == at + 2
+    and @spans[..at] == earlier.spans
+    and @spans[at].state == state
+    and @spans[at].length() == off
+}
+
+// Adds the time off from the latest reading until `now`, which follows it unless `has_booted`.
+pub fn Timeline.resume(edit self, now: Reading, has_booted: Bool) {
+  require has_booted or now.follows(@latest)
+  claim @resumes(old self, now, has_booted)
+
+  from = @elapsed()
+  (state, to) = if has_booted {
+    (State.booted(now.calendar - @latest.calendar), from)
+  } else {
+    (State.off, from + now.elapsed_since(@latest))
+  }
+
+  @first = Reading { ..@first, running: now.running - @awake(), uptime: now.uptime - to }
+  @spans.push(Span { state, from, to, began: @latest.calendar })
+  @spans.push(Span { state: :awake, from: to, to, began: now.calendar })
   @latest = now
 }
 

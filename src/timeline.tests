@@ -1,4 +1,4 @@
-import ./laptop { after, morning, utc }
+import ./laptop { after, after_a_boot, morning, utc }
 
 test "a sleep is a gap between two stretches, dated by the calendar on each side" {
   var timeline = Timeline.new(morning())
@@ -16,6 +16,29 @@ test "setting the calendar makes no gap" {
   var timeline = Timeline.new(morning())
   timeline.advance(after(morning(), awake: 1s, set_by: each(-500_000h, -1h, 1h, 500_000h)))
   expect timeline.spans == [Span { state: :awake, from: 0s, to: 1s, began: morning().calendar }]
+}
+
+test "time off is elapsed time, whether the laptop was awake or asleep" {
+  var timeline = Timeline.new(morning())
+  timeline.advance(after(timeline.latest, awake: 10m))
+  timeline.resume(after(timeline.latest, awake: 2m, asleep: 3m, set_by: -1h), has_booted: false)
+  timeline.advance(after(timeline.latest, awake: 1m))
+  expect (timeline.awake(), timeline.elapsed()) == (11m, 16m)
+  expect timeline.spans == [
+    Span { state: :awake, from: 0s, to: 10m, began: utc("2027-01-07T08:00:00") },
+    Span { state: :off, from: 10m, to: 15m, began: utc("2027-01-07T08:10:00") },
+    Span { state: :awake, from: 15m, to: 16m, began: utc("2027-01-07T07:15:00") },
+  ]
+}
+
+test "after a boot it counts as zero, whatever the calendar says" {
+  moved = each(-500_000h, 0h, 9h)
+  var timeline = Timeline.new(morning())
+  timeline.advance(after(timeline.latest, awake: 10m, asleep: 1h))
+  timeline.resume(after_a_boot(timeline.latest, moved), has_booted: true)
+  timeline.advance(after(timeline.latest, awake: 1m))
+  expect (timeline.awake(), timeline.elapsed()) == (11m, 71m)
+  expect timeline.spans[3].state == :booted(moved) and timeline.spans[3].length() == 0s
 }
 
 fn Timeline.total(self, state: State) -> Duration {
