@@ -1,6 +1,6 @@
 // Decides what to do with the job each time the clocks are read. It touches neither the clocks nor
 // the job, so its rules can be proved.
-part promises
+part promises, resuming
 
 import unix
 import ./clocks { ClockTime, Reading }
@@ -31,6 +31,10 @@ pub type Supervisor {
   job: JobState = :running,
   // Why the run is ending. Without one, a job that's quitting will be started again.
   verdict: Outcome? = none,
+  // Either of these finishes the run for good: the first stop that came due, and how the job ended
+  // by itself, if it isn't to be started again.
+  stop: Rule? = none,
+  own_end: JobEnd? = none,
 }
   claim @verdict is none or @job is not :running
   claim @verdict is none | some(:stopped(_) | :interrupted(_))
@@ -40,6 +44,7 @@ pub fn Supervisor.new(start: Reading, all_rules: [Rule], grace: Duration) -> Sup
   claim result.timeline.first == start and result.pending == all_rules and result.grace == grace
   claim result.timeline.latest == start and result.timeline.spans.size == 1
   claim result.job is :running and result.verdict is none and result.journal.is_empty()
+  claim result.final_outcome() is none
 
   Supervisor { timeline: Timeline.new(start), pending: copy all_rules, grace }
 }
@@ -253,6 +258,22 @@ pub fn Supervisor.decide(edit self, look: Look) -> Order {
 
   claim if result is not :finish(_) { before.is_reason_to_end(@verdict, look) }
 
+  // A stop that has come due is never forgotten, whatever else happens. The job's end only finishes
+  // the run if it was the job's own, and if a signal came with it, only if it's a success.
+  claim @stop
+    == if before.stop is none and before.is_called_for(:stop, look.now) {
+      rules.strongest(before.due_at(look.now))
+    } else {
+      before.stop
+    }
+
+  claim @own_end
+    == if result is :finish(:ended(_)) or (before.job is :running and look.ended == :exited(0)) {
+      look.ended
+    } else {
+      before.own_end
+    }
+
   // Whatever the order, the timeline gains the time since the last look, with any sleep as a gap.
   claim @timeline.extends(before.timeline, look.now)
 
@@ -280,13 +301,17 @@ pub fn Supervisor.decide(edit self, look: Look) -> Order {
   action = chosen?.action else :carry_on
   @note_what_was_seen(look, progress.previous, due, @prevailing_action(look, due, action))
 
-  if look.ended is some(end) and @job is :running and look.interrupt is none {
-    // The job resumes before this look, and may fail at once because of the sleep.
-    return if action is :restart and end != :exited(0) {
-      :start_again
-    } else {
-      :finish(:ended(end))
+  if @stop is none and action is :stop { @stop = chosen }
+
+  if look.ended is some(end) and @job is :running {
+    if look.interrupt is none {
+      // The job resumes before this look, and may fail at once because of the sleep.
+      if action is :restart and end != :exited(0) { return :start_again }
+      @own_end = end
+      return :finish(:ended(end))
     }
+
+    if end == :exited(0) { @own_end = end }
   }
 
   if look.interrupt is some(signal) {

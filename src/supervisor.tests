@@ -1,4 +1,4 @@
-import ./laptop { after, morning }
+import ./laptop { after, after_a_boot, morning }
 
 const deadline = Rule { trigger: :elapsed(8h), action: :stop }
 const stale = Rule { trigger: :sleep(2h), action: :restart }
@@ -98,4 +98,77 @@ test "the next look comes within a second, and no later than the nearest limit" 
   expect supervisor.patience(after(morning(), asleep: 9h)) == 0s
   expect supervisor.pass(awake: 8h - 300ms) == :wait
   expect supervisor.patience(supervisor.timeline.latest) == 300ms
+}
+
+test "a run is finished by the job's own end, unless it's to be restarted" {
+  (asleep, code, outcome) = each<(Duration, u8, Outcome?)>(
+    (0h, 3, :ended(:exited(3))),
+    (3h, 0, :ended(:exited(0))),
+    (3h, 3, none),
+    (9h, 3, :ended(:exited(3))),
+  )
+
+  var supervisor = with_every_action()
+  _ = supervisor.pass(asleep: asleep, ended: :exited(code))
+  expect supervisor.final_outcome() == outcome
+}
+
+test "a stop finishes the run as it comes due, before or after a signal" {
+  var supervisor = with_every_action()
+  if each(false, true) { _ = supervisor.pass(interrupt: :term) }
+  expect supervisor.final_outcome() is none
+  _ = supervisor.pass(asleep: 9h)
+  expect supervisor.final_outcome() == :stopped(deadline)
+  _ = supervisor.pass(ended: :exited(0), interrupt: :term)
+  expect supervisor.final_outcome() == :stopped(deadline)
+}
+
+test "a signal leaves the run unfinished, unless the job had succeeded or a stop had come due" {
+  (asleep, code, outcome) = each<(Duration, u8, Outcome?)>(
+    (0h, 3, none),
+    (0h, 0, :ended(:exited(0))),
+    (9h, 3, :stopped(deadline)),
+    (9h, 0, :ended(:exited(0))),
+  )
+
+  var supervisor = with_every_action()
+  if each(false, true) {
+    _ = supervisor.pass(asleep: asleep, ended: :exited(code), interrupt: :term)
+  } else {
+    _ = supervisor.pass(asleep: asleep, ended: :exited(code))
+    supervisor.allow_for_a_late_signal()
+  }
+
+  expect supervisor.final_outcome() == outcome
+}
+
+test "a job that quits for a signal hasn't succeeded, and runs afresh once it's carried on" {
+  var supervisor = with_every_action()
+  expect supervisor.pass(interrupt: :term) == :ask_to_quit
+  if each(false, true) { _ = supervisor.pass(ended: :exited(0)) }
+  expect supervisor.final_outcome() is none
+
+  supervisor.carry_on(after_a_boot(supervisor.timeline.latest), has_booted: true, grace: 1m)
+  expect supervisor.pass(awake: 1m) == :wait
+  expect supervisor.pass(asleep: 2h) == :ask_to_quit
+  expect supervisor.pass(awake: 59s) == :wait and supervisor.pass() == :kill
+}
+
+test "limits that pass in the time off come due together, and no sleep rule does" {
+  renew = Rule { trigger: :elapsed(1h), action: :refresh }
+  redo = Rule { trigger: :elapsed(3h), action: :restart }
+  allowance = Rule { trigger: :awake(1m), action: :stop }
+  (off, events, outcome) = each<(Duration, List<Event>, Outcome?)>(
+    (30m, [], none),
+    (2h, [:came_due(renew)], none),
+    (4h, [:outranked(renew), :came_due(redo)], none),
+    (9h, [:outranked(renew), :outranked(redo), :came_due(deadline)], :stopped(deadline)),
+  )
+
+  var supervisor = Supervisor.new(morning(), [allowance, renew, redo, deadline, nap], 10s)
+  now = each(after(morning(), awake: off), after(morning(), asleep: off))
+  supervisor.carry_on(now, has_booted: false, grace: 10s)
+  expect supervisor.journal.map(entry => entry.event) == events
+  expect supervisor.final_outcome() == outcome
+  expect supervisor.pass(awake: 59s) == :wait
 }

@@ -1,0 +1,67 @@
+// Decides whether a run is finished for good, and carries on one that isn't.
+part of supervisor
+
+// Returns none if the run is unfinished, so that it could be carried on.
+pub fn Supervisor.final_outcome(self) -> Outcome? {
+  if @own_end is some(end) { return :ended(end) }
+  :stopped(try @stop)
+}
+
+// Takes in a signal that came after the last look. A shutdown signals the job too, so one that has
+// just failed may have died of that.
+pub fn Supervisor.allow_for_a_late_signal(edit self) {
+  claim @own_end == if old @own_end == :exited(0) { old @own_end } else { none }
+  claim identical(self, Supervisor { ..old self, own_end: @own_end })
+
+  if @own_end != :exited(0) { @own_end = none }
+}
+
+// Whether the rule is due when the run is carried on at `now`. Time off adds nothing to the awake
+// time, nor to the elapsed time after a boot, and it isn't a sleep.
+spec fn Supervisor.passes_while_off(self, rule: Rule, now: Reading, has_booted: Bool) -> Bool {
+  uptime = if has_booted { @timeline.latest.uptime } else { now.uptime }
+  match rule.trigger {
+    :awake(allowance) => @timeline.latest.running - @timeline.first.running >= allowance
+    :elapsed(allowance) => uptime - @timeline.first.uptime >= allowance
+    :calendar(deadline) => now.calendar >= deadline
+    :sleep(_) => false
+  }
+}
+
+// Carries on a run that was cut off. The job is then to be started, unless a stop has come due,
+// which gives the run its final outcome. That start meets any refresh or restart.
+pub fn Supervisor.carry_on(edit self, now: Reading, has_booted: Bool, grace: Duration) {
+  require @final_outcome() is none
+  require has_booted or now.follows(@timeline.latest)
+  claim @timeline.resumes(old @timeline, now, has_booted)
+  claim @job is :running and @verdict is none and @own_end is none and @grace == grace
+
+  // The limits that have passed leave together, and the others stay as they were set.
+  spec before = old self
+  spec due = before.pending.filter(rule => before.passes_while_off(rule, now, has_booted))
+  claim @pending
+    == before.pending.filter(rule => not before.passes_while_off(rule, now, has_booted))
+  claim @stop == if due.any(rule => rule.action is :stop) { rules.strongest(due) } else { none }
+
+  // After a boot there's no telling a correction from the time off.
+  claim @journal
+    == old @journal
+      + events_of(
+        Look { now },
+        if has_booted { now } else { old @timeline.latest },
+        due,
+        rules.strongest(due)?.action else :carry_on,
+      ).map(event => @dated(event))
+
+  previous = if has_booted { now } else { @timeline.latest }
+  @verdict = none
+  @job = :running
+  @grace = grace
+  @timeline.resume(now, has_booted)
+
+  passed = rules.take_due(edit @pending, Progress { start: @timeline.first, previous: now, now })
+  chosen = rules.strongest(passed)
+  action = chosen?.action else :carry_on
+  @note_what_was_seen(Look { now }, previous, passed, action)
+  if action is :stop { @stop = chosen }
+}
