@@ -22,9 +22,7 @@ pub data Entry { span: Size, at: Duration, calendar: Moment, event: Event }
 
 // Whether the entries are in order, and each lies within the awake stretch that it names.
 pub spec fn fits(entries: [Entry], spans: [Span]) -> Bool {
-  is_in_order = every later in 0..entries.size {
-    every earlier in 0..later { entries[earlier].span <= entries[later].span }
-  }
+  is_in_order = every at in 1..entries.size { entries[at - 1].span <= entries[at].span }
 
   is_in_order and every entry in entries {
     entry.span < spans.size

@@ -9,6 +9,7 @@ import ./deadline { Deadline }
 import ./job { Job }
 import ./rules { Action, Rule }
 import ./runner { Plan }
+import ./terms { Terms }
 
 // Runs a job on a laptop that sleeps, under limits that each follow one clock.
 // An ACTION is continue, refresh, restart or stop. A limit that names none stops the job.
@@ -143,5 +144,17 @@ pub fn Options.plan(self, now: Moment, here: Zone) -> Plan {
     rules: all,
     refresh_signal: @refresh_signal.kind,
     here,
+  }
+}
+
+pub fn Options.terms(self) -> Terms {
+  awake = @awake.map(limit => Rule { trigger: :awake(limit.length), action: limit.action })
+  elapsed = @elapsed.map(limit => Rule { trigger: :elapsed(limit.length), action: limit.action })
+  sleep =
+    @after_sleep.map(rule => Rule { trigger: :sleep(rule.limit.length), action: rule.limit.action })
+  Terms {
+    command: [copy @program.text()] + @arguments.texts(),
+    rules: awake + elapsed + sleep,
+    calendar: @calendar.map(limit => (limit.deadline, limit.action)),
   }
 }

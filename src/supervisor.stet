@@ -2,6 +2,7 @@
 // the job, so its rules can be proved.
 part promises, resuming
 
+import bytes { Bytes }
 import unix
 import ./clocks { ClockTime, Reading }
 import ./journal { Entry, Event }
@@ -39,6 +40,8 @@ pub type Supervisor {
   claim @verdict is none or @job is not :running
   claim @verdict is none | some(:stopped(_) | :interrupted(_))
   claim journal.fits(@journal, @timeline.spans)
+
+pub Supervisor is Bytes
 
 pub fn Supervisor.new(start: Reading, all_rules: [Rule], grace: Duration) -> Supervisor {
   claim result.timeline.first == start and result.pending == all_rules and result.grace == grace

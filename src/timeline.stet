@@ -1,4 +1,5 @@
 // Divides a run into awake stretches, gaps and times off.
+import bytes { Bytes }
 import ./clocks { Reading }
 
 pub type State =
@@ -28,6 +29,8 @@ pub type Timeline {
   // Stretches and gaps take turns, and the laptop was awake when it was last looked at.
   claim every at in 1..@spans.size { @spans[at].state != @spans[at - 1].state }
   claim @spans.size > 0 and @spans[@spans.size - 1].state == :awake
+
+pub Timeline is Bytes
 
 pub fn Timeline.new(start: Reading) -> Timeline {
   claim result.first == start and result.latest == start and result.spans.size == 1
