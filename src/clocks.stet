@@ -4,6 +4,7 @@
 //   running clock   stands still   isn't affected          CLOCK_MONOTONIC
 //   uptime          goes on        isn't affected          CLOCK_BOOTTIME
 //   calendar        goes on        jumps                   CLOCK_REALTIME
+import io
 import unix
 
 // The kernel counts nanoseconds in 63 bits, which is under 300 years.
@@ -37,7 +38,10 @@ pub fn read() -> Reading {
   }
 }
 
-// The kernel never turns these two clocks back.
+// Returns a name for this boot. The running clock and the uptime start again at the next.
+pub fn boot() -> Text { io.read_text("/proc/sys/kernel/random/boot_id") }
+
+// The kernel never turns these two clocks back, until the next boot.
 pub fn Reading.follows(self, earlier: Reading) -> Bool {
   @running >= earlier.running and @uptime >= earlier.uptime
 }

@@ -4,6 +4,9 @@ import ./outcome { JobEnd }
 import ./rules { Rule }
 import ./timeline { Span }
 
+// What lidwatch can keep in a file.
+pub type Kept = report | record
+
 pub type Event =
   | started
   | corrected(Duration)  // The calendar was set forward by this much.
@@ -14,7 +17,7 @@ pub type Event =
   | not_sent(unix.SignalKind, Text)
   | ended(JobEnd)
   | survived(List<Int>)  // These processes were still running after the job's end.
-  | not_saved(Text)
+  | not_saved(Kept, Text)
 
 // `span` is the position in the timeline of the awake stretch in which the event was noticed, and
 // `at` is the elapsed time.

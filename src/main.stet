@@ -9,12 +9,14 @@ import sockets
 import system
 import unix
 import zone
+import ./clocks
 import ./job
 import ./supervisor
 import ./survivors
 import ./options { Options }
 import ./outcome { own_failure_code }
-import ./runner { Runner, caught_signals }
+import ./record_file { Holder, RecordLock }
+import ./runner { Recording, Runner, caught_signals }
 
 // Two copies of the job never run at once, and a job that's been stopped is never started again.
 claim before job.Job.start {
@@ -36,29 +38,59 @@ claim never uses Exec.signal except [Runner.follow]
 claim never uses Exec.signal_adopted
 claim never uses ProcessControl
 
-fn supervise(given: Options) -> u8 {
-  claim if succeeds {
-    last Runner.run returned reached and result == reached.exit_code()
+// Returns the run that's in the file for --resume, or else a new one.
+fn find_run(given: Options) -> Runner {
+  plan = given.plan(zone.local(system.time_zone()))
+  file = given.resume else return Runner.new(plan, given.new_rules(Clock.now(), plan.here), none)
+
+  recording = Recording { path: file.path(), terms: given.terms(), boot: clocks.boot() }
+  match record_file.load(recording.path, recording.terms, plan.report_path) {
+    some(saved) => Runner.resume(plan, saved, recording)
+    none => Runner.new(plan, given.new_rules(Clock.now(), plan.here), recording)
+  }
+}
+
+// Empties the queue, and returns its last signal that asks lidwatch to stop.
+fn last_request(signals: sockets.SignalQueue) -> unix.SignalKind? {
+  var received: unix.SignalKind? = none
+  while signals.next(wait: 0s) is some(signal) {
+    if signal is not :tstp { received = signal }
   }
 
-  here = zone.local(system.time_zone())
-  var run = Runner.new(given.plan(Clock.now(), here), given.report?.path())
+  received
+}
+
+fn supervise(given: Options) -> u8 {
+  claim if succeeds {
+    last find_run returned found
+      and if found.foregone is some(ending) {
+        result == ending.exit_code()
+      } else {
+        last Runner.run returned reached and result == reached.exit_code()
+      }
+  }
+
+  var run = find_run(given)
 
   // A file that can't be written is found out before any work is done.
-  run.save_report(none)
+  if run.foregone is none { run.save_before_starting() }
 
-  // The last save is made while signals are still caught, so that a second Ctrl-C can't lose it.
+  // The last saves are made while signals are still caught, so that a second Ctrl-C can't lose
+  // them.
   var save_failure: io.Error? = none, received: unix.SignalKind? = none
   ending = sockets.receive_signals(caught_signals, signals => {
-    reached = run.run(signals)
-    run.save_report(reached) catch e { save_failure = e }
+    reached = run.foregone else run.run(signals)
+    if reached is :interrupted(signal) { received = signal }
 
     // Signals that came after the job's end are still in the queue.
-    if reached is :interrupted(signal) { received = signal }
-    while signals.next(wait: 0s) is some(signal) {
-      if signal is not :tstp { received = signal }
+    if last_request(signals) is some(signal) {
+      received = signal
+      run.allow_for_a_late_signal()
     }
 
+    run.save_record() catch e { save_failure = e }
+    run.save_report(reached) catch e { save_failure = e }
+    received = last_request(signals) else received
     reached
   })
 
@@ -88,5 +120,7 @@ fn main() -> u8 {
     return own_failure_code
   }
 
-  supervise(given) catch e { io.report(own_failure_code, "lidwatch: {e}") }
+  with RecordLock = Holder.new() {
+    supervise(given) catch e { io.report(own_failure_code, "lidwatch: {e}") }
+  }
 }

@@ -17,8 +17,16 @@ fn jobs() -> FakeExec {
   fake
 }
 
+const boot_file = "/proc/sys/kernel/random/boot_id"
+
+fn disk() -> FakeDisk {
+  var fake = FakeDisk.new()
+  fake.write_file(boot_file, "first\n")
+  fake
+}
+
 with Env = FakeEnv { vars: Map.of_pairs([("TZ", "UTC")]), arguments: [] },
-  Fs, Disk, Disks, FileInfo, FileControl = FakeDisk.new(),
+  Fs, Disk, Disks, FileInfo, FileControl = disk(),
   Exec, Scripts = jobs(),
   Clock = FakeClock { ms: 1_799_308_800_000 },  // 2027-01-07 08:00 UTC
   Process = FakeProcess.new(),
@@ -403,6 +411,105 @@ test "whichever save fails, the job is stopped on time and the report isn't lost
 test "a report that can't be saved starts nothing" {
   expect lidwatch("--report absent/report maps") == 125
   expect Exec.calls.is_empty()
+}
+
+// Lidwatch isn't running for this long, while the laptop is awake.
+fn stay_off(time: Duration) { _ = tasks.sleep(time) }
+
+// The clocks of the fakes go on, so only the boot's name shows that they can't be trusted.
+fn boot(calendar_moved: Duration = 0s) {
+  Fs.write_file(boot_file, io.read_text(boot_file) + "again\n")
+  Clock.ms += calendar_moved.ms()
+}
+
+// Runs lidwatch with the record "run", and then puts back what that held after `time` awake, as if
+// the power had failed then. The clocks have gone on until the run's end.
+fn cut_off(arguments: Str, time: Duration, incidents: [Incident] = []) {
+  sim.set_max_delay(0ms)
+  _ = lidwatch_and("--resume run {arguments}", incidents, time, () => {
+    Fs.files["cut"] = Fs.files["run"]
+  })
+
+  io.save("run", io.read("cut"))
+  Stderr.bytes = []
+}
+
+test "a run that's carried on has the allowances that were left, and passed limits stay passed" {
+  limits = "--awake 20s=refresh --elapsed 40s=refresh --awake 70s --grace 1s stubborn"
+  cut_off(limits, 30s)
+  Exec.signals = []
+  expect timed("--resume run {limits}") == (124, 51s)
+  expect Exec.signals == [:term, :cont, :kill] and start_numbers() == ["1", "2"]
+  expect printed().contains("0:02:02.0 elapsed, 0:01:11.0 awake, 0:00:00.0 asleep, 0:00:51.0 off")
+  expect printed().count("the awake limit of 20s passed") == 1
+}
+
+test "a finished run gives its report and exit code again, and its record is left alone" {
+  Exec.register("maps", Script { steps: [:sleep(1m)], code: 3 })
+  (limit, code) = each<(Str, u8)>(("--awake 2m", 3), ("--calendar 2027-01-07T08:00:30", 124))
+  expect lidwatch("--resume run {limit} maps") == code
+  (report, before) = (printed(), io.stat("run"))
+  boot(48h)
+  expect lidwatch("--resume run {limit} maps") == code and printed() == report + report
+  expect lidwatch("--resume run --report report {limit} maps") == code and saved() == report
+  expect Exec.calls.size == 1 and io.stat("run") == before
+}
+
+test "a run is finished if the power failed while its job was quitting for a stop" {
+  cut_off("--awake 30s stubborn", 35s)
+  expect timed("--resume run --awake 30s stubborn") == (124, 0s) and Exec.calls.size == 1
+  expect printed().contains("Result:  stopped, because the awake limit of 30s passed")
+}
+
+test "time off is elapsed time, but not after a boot, and the calendar has no say" {
+  cut_off("--elapsed 2m maps", 61s)  // A minute had been saved, and another goes by.
+  Clock.ms += each(-9h, 0h, 9h).ms()
+  if each(false, true) {
+    boot()
+    expect timed("--resume run --elapsed 2m maps") == (124, 1m) and Exec.calls.size == 2
+  } else {
+    expect timed("--resume run --elapsed 2m maps") == (124, 0s) and Exec.calls.size == 1
+  }
+}
+
+test "a calendar limit keeps its moment, and comes due if that has passed" {
+  limit = "--calendar {each("08:02", "2027-01-07T08:02")} maps"
+  cut_off(limit, 1s)
+  (moved, left, starts) = each((-30s, 30s, 2), (9h, 0s, 1))
+  boot(moved)
+  expect timed("--resume run {limit}") == (124, left) and Exec.calls.size == starts
+}
+
+test "a refusal names the file and the reason, and changes neither it nor the report" {
+  cut_off("--awake 1m maps", each(1s, 2m))
+  io.save("report", "yesterday's")
+  io.save("herd", "212 sheep")
+  (file, rest, reason) = each(
+    ("herd", "--awake 1m maps", "it isn't a whole record of a run"),
+    ("report", "--awake 1m maps", "it's also the report's file"),
+    ("run", "--awake 1m maps north", "its run has a different job, or different arguments"),
+    ("run", "--awake 2m maps", "its run has different limits or sleep rules"),
+  )
+
+  before = copy Fs.files
+  expect lidwatch("--resume {file} --report report {rest}") == 125
+  expect Log.lines == ["lidwatch: can't use {file} for --resume: {reason}"]
+  expect Fs.files == before and Exec.calls.size == 1
+}
+
+test "a job that couldn't be started leaves the run unfinished, and that start isn't counted" {
+  expect lidwatch("--resume run later") == 127
+  expect lidwatch("--resume run --report absent/report later") == 125
+  Exec.register("later", Script {})
+  expect lidwatch("--resume run later") == 0 and start_numbers() == ["1", "1"]
+}
+
+test "a signal leaves the run to be carried on" {
+  Signals.after(10s, :term)
+  expect timed("--resume run --awake 1m maps") == (143, 10s)
+  stay_off(5m)
+  expect timed("--resume run --awake 1m maps") == (124, 50s)
+  expect printed().contains("off for 5m\n")
 }
 
 fn script_of(behavior: Behavior) -> Script {

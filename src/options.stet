@@ -21,6 +21,7 @@ pub data Options {
   refresh_signal: RefreshSignal = :hup,  // the signal that refreshes the job
   grace: Length = 10s,  // the awake time that the job has to quit before it's killed
   report: cli.File?,  // keep the report in this file, and don't print it
+  resume: cli.File?,  // keep the run in this file, and carry it on if it was cut off
   program: cli.Setting,
   arguments: cli.Rest,
 }
@@ -33,6 +34,7 @@ pub Options is cli.Cli {
   refresh_signal as "--refresh-signal"
   grace as "--grace LENGTH"
   report as "--report FILE"
+  resume as "--resume FILE"
   program as "PROGRAM"
   arguments as "ARGUMENT"
 }
@@ -88,16 +90,28 @@ SleepRule is Shown, FromText {
   }
 }
 
-// Fails if a calendar limit has already passed, which may mean that the laptop's date is wrong.
-pub fn Options.plan(self, now: Moment, here: Zone) -> Plan {
+pub fn Options.plan(self, here: Zone) -> Plan {
+  claim result.job.grace == @grace and result.refresh_signal == @refresh_signal.kind
+
+  Plan {
+    job: Job { program: @program.text(), arguments: @arguments.texts(), grace: @grace },
+    refresh_signal: @refresh_signal.kind,
+    here,
+    report_path: @report?.path(),
+  }
+}
+
+// Returns the rules for a new run. Fails if a calendar limit has already passed, which may mean
+// that the laptop's date is wrong.
+pub fn Options.new_rules(self, now: Moment, here: Zone) -> List<Rule> {
   // Each option becomes one rule, on the clock that it names and with its own action.
   spec from = @awake.size + @elapsed.size
   spec to = from + @calendar.size
   claim if succeeds {
-    result.rules
+    result
       == @awake.map(limit => Rule { trigger: :awake(limit.length), action: limit.action })
         + @elapsed.map(limit => Rule { trigger: :elapsed(limit.length), action: limit.action })
-        + result.rules[from..to]
+        + result[from..to]
         + @after_sleep.map(rule => Rule {
           trigger: :sleep(rule.limit.length),
           action: rule.limit.action,
@@ -106,13 +120,9 @@ pub fn Options.plan(self, now: Moment, here: Zone) -> Plan {
 
   claim if succeeds {
     every at, limit in @calendar {
-      rule = result.rules[from + at]
+      rule = result[from + at]
       rule.action == limit.action and rule.trigger is :calendar(moment) and moment > now
     }
-  }
-
-  claim if succeeds {
-    result.job.grace == @grace and result.refresh_signal == @refresh_signal.kind
   }
 
   claim if @calendar.is_empty() { succeeds }
@@ -139,12 +149,7 @@ pub fn Options.plan(self, now: Moment, here: Zone) -> Plan {
     all.push(Rule { trigger: :sleep(rule.limit.length), action: rule.limit.action })
   }
 
-  Plan {
-    job: Job { program: @program.text(), arguments: @arguments.texts(), grace: @grace },
-    rules: all,
-    refresh_signal: @refresh_signal.kind,
-    here,
-  }
+  all
 }
 
 pub fn Options.terms(self) -> Terms {

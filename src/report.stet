@@ -146,7 +146,7 @@ fn Report.describe(self, event: Event) -> Text {
     :not_sent(signal, cause) => "couldn't send the job {signal_name(signal)}: {cause}"
     :ended(end) => describe_end(end)
     :survived(pids) => "the job left processes running: {pids.map(pid => "{pid}").join(", ")}"
-    :not_saved(cause) => "couldn't save the report: {cause}"
+    :not_saved(kept, cause) => "couldn't save the {kept.name}: {cause}"
   }
 }
 

@@ -6,29 +6,62 @@ import tasks
 import unix
 import zone { Zone }
 import ./clocks
+import ./drafts { Drafts, Mark, Tray }
 import ./job { Job }
 import ./outcome { Outcome, StartFailure }
+import ./record { Record }
+import ./record_file
 import ./report { Report }
-import ./report_file { Drafts, Mark, Tray }
 import ./rules { Rule }
 import ./supervisor { Look, Supervisor }
 import ./survivors { Lookout }
+import ./terms { Terms }
 
-pub data Plan { job: Job, rules: List<Rule>, refresh_signal: unix.SignalKind, here: Zone }
+pub data Plan { job: Job, refresh_signal: unix.SignalKind, here: Zone, report_path: Path? }
+
+// Where the record is kept, and what it holds besides the supervisor.
+pub data Recording { path: Path, terms: Terms, boot: Text }
 
 // Ctrl-Z is caught only to be ignored. It would pause lidwatch and leave the job without limits.
 pub const caught_signals: List<unix.SignalKind> = [:int, :term, :hup, :quit, :tstp]
 
-pub type Runner { plan: Plan, supervisor: Supervisor, report_path: Path?, drafted: Mark }
+pub type Runner {
+  plan: Plan,
+  supervisor: Supervisor,
+  recording: Recording?,
+  drafted: Mark,
+  // How the run ends, if the job isn't to be started at all.
+  pub readonly foregone: Outcome? = none,
+}
 
 // The limits count from this call.
-pub fn Runner.new(plan: Plan, report_path: Path?) -> Runner {
+pub fn Runner.new(plan: Plan, given_rules: [Rule], recording: Recording?) -> Runner {
   claim before Supervisor.new(_, all_rules, grace) {
-    all_rules == plan.rules and grace == plan.job.grace
+    all_rules == given_rules and grace == plan.job.grace
   }
 
-  supervisor = Supervisor.new(clocks.read(), plan.rules, plan.job.grace)
-  Runner { plan, drafted: Mark.of(supervisor), supervisor, report_path }
+  supervisor = Supervisor.new(clocks.read(), given_rules, plan.job.grace)
+  Runner { plan, drafted: Mark.of(supervisor), supervisor, recording }
+}
+
+// Carries on the run in `saved`, unless it's finished. Then the record is left as it is.
+pub fn Runner.resume(plan: Plan, take saved: Record, recording: Recording) -> Runner {
+  var supervisor = take saved.supervisor
+  if supervisor.final_outcome() is some(ending) {
+    return Runner {
+      plan,
+      drafted: Mark.of(supervisor),
+      supervisor,
+      recording: none,
+      foregone: ending,
+    }
+  }
+
+  now = clocks.read()
+  has_booted = saved.boot != recording.boot or not now.follows(supervisor.timeline.latest)
+  supervisor.carry_on(now, has_booted, plan.job.grace)
+  foregone = supervisor.final_outcome()
+  Runner { plan, drafted: Mark.of(supervisor), supervisor, recording, foregone }
 }
 
 // Returns once the run has ended, and so has any save that was under way.
@@ -41,7 +74,7 @@ pub fn Runner.run(edit self, signals: sockets.SignalQueue) -> Outcome {
   with Drafts = Tray.new() {
     // Only the first side runs in main's own task, and only it may edit what it captures.
     (_, (finished, ending)) = tasks.race(
-      () => report_file.save_drafts(@report_path),
+      () => drafts.save_drafts(@plan.report_path, @recording?.path),
       () => {
         var run = copy self
         reached = run.run_copies(signals)
@@ -134,9 +167,9 @@ fn Runner.follow(edit self, child: exec.Child, signals: sockets.SignalQueue) -> 
   }
 
   loop {
-    @keep_report_current()
+    @keep_files_current()
 
-    // Starting the job or drafting the report may have taken a while since the last look.
+    // Starting the job or making the drafts may have taken a while since the last look.
     patience = @supervisor.patience(clocks.read())
     (ended, received) =
       tasks.race(() => job.wait_for_end(child), () => signals.next(wait: patience))
@@ -182,22 +215,52 @@ pub fn Runner.report(self, ending: Outcome?) -> Text {
   }.render(ending)
 }
 
-// Does nothing if no file was asked for.
-pub fn Runner.save_report(self, ending: Outcome?) {
-  if @report_path is some(path) { io.save(path, @report(ending)) }
+fn Runner.record(self, recording: Recording) -> List<u8> {
+  Record { terms: recording.terms, boot: recording.boot, supervisor: @supervisor }.encode()
 }
 
-fn Runner.keep_report_current(edit self) {
+// Each of these two does nothing if its file wasn't asked for.
+pub fn Runner.save_report(self, ending: Outcome?) {
+  if @plan.report_path is some(path) { io.save(path, @report(ending)) }
+}
+
+pub fn Runner.save_record(self) {
+  if @recording is some(recording) { record_file.save(recording.path, @record(recording)) }
+}
+
+// The record goes first, since that's what keeps another lidwatch from beginning the same run.
+pub fn Runner.save_before_starting(self) {
+  // It counts the start in advance, so that a power cut can't give two starts one number.
+  var ahead = copy self
+  ahead.supervisor.note(:started)
+  ahead.save_record() catch e {
+    if e.reason is :exists | :busy and @recording is some(recording) {
+      fail record_file.Refusal { path: recording.path, reason: :in_use }
+    }
+
+    fail e
+  }
+
+  @save_report(none) catch e {
+    @save_record()
+    fail e
+  }
+}
+
+pub fn Runner.allow_for_a_late_signal(edit self) { @supervisor.allow_for_a_late_signal() }
+
+fn Runner.keep_files_current(edit self) {
   @note_failed_saves()
-  if @report_path is none or not @drafted.is_behind(@supervisor) { return }
+  if not @drafted.is_behind(@supervisor) { return }
   @drafted = Mark.of(@supervisor)
-  Drafts.post(@report(none))
+  if @recording is some(recording) { Drafts.post(:record, @record(recording)) }
+  if @plan.report_path is not none { Drafts.post(:report, @report(none).into_bytes()) }
 }
 
 fn Runner.note_failed_saves(edit self) {
   claim keeps_the_record(@supervisor, old @supervisor)
 
-  for cause in Drafts.take_failures() { @supervisor.note(:not_saved(cause)) }
+  for (kept, cause) in Drafts.take_failures() { @supervisor.note(:not_saved(kept, cause)) }
 }
 
 // Whether `later` has the same stretches and gaps as `earlier`, and all of its events.
