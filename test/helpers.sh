@@ -34,3 +34,8 @@ use_strace() {
   strace -o /dev/null /bin/true 2> /dev/null || skip "strace is missing, or isn't allowed"
   launcher="strace -f -o /dev/null $*"
 }
+
+# Checks the whole of the job's output, which is given with \n between its lines.
+expect_output() {
+  [ "$(cat out)" = "$(printf "$1")" ] || { echo "expected '$1', but got: $(cat out)"; exit 1; }
+}

@@ -19,7 +19,7 @@ expect_exit 126 ./out
 (
   export LIDWATCH_START=7 PASTURE=north
   expect_exit 0 --awake 1s=restart sh -c 'echo $PASTURE $LIDWATCH_START; [ $LIDWATCH_START = 2 ] || sleep 60'
-  [ "$(cat out)" = "$(printf 'north 1\nnorth 2')" ]
+  expect_output 'north 1\nnorth 2'
 )
 
 # Nothing that the job started outlives it.
