@@ -2,7 +2,7 @@ stet 55 sha384:26ddffcae810c9e652173bd82c143449b901fbec22662ef3d37be99e9c436ea6b
 
 // The job is whatever command the user gives.
 limits src/main.stet
-  may read /etc/localtime, /usr/share/zoneinfo, /proc/sys/kernel/random/boot_id
+  may read /etc/localtime, /usr/share/zoneinfo, /proc
   may edit $--report, $--resume
   may run anything
   only src/job may use exec.any_program

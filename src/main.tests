@@ -512,6 +512,28 @@ test "a signal leaves the run to be carried on" {
   expect printed().contains("off for 5m\n")
 }
 
+test "a run isn't carried on beside a process that its last copy left, until that has gone" {
+  code = lidwatch_and("--resume run --awake 10s=restart maps", [], 5s, () => {
+    Exec.orphans.push(Orphan { pid: 600, is_running: true, ignores_signals: true })
+  })
+
+  Fs.write_file("/proc/600/stat", "600 (a) b) S 1 600 600")
+  for _ in 0..2 {
+    expect lidwatch("--resume run --awake 10s=restart maps") == 126
+  }
+
+  expect code == 126 and Exec.calls.size == 1
+  expect printed().ends_with("the job left processes running: 600\n")
+
+  match each("ended", "is a zombie", "is from another boot") {
+    "ended" => io.remove_tree("/proc/600")
+    "is a zombie" => Fs.write_file("/proc/600/stat", "600 (a) b) Z 1 600 600")
+    else => boot()
+  }
+
+  expect lidwatch("--resume run --awake 10s=restart maps") == 0 and start_numbers() == ["1", "2"]
+}
+
 fn script_of(behavior: Behavior) -> Script {
   (lasts, code) = behavior.own_end()
   Script { steps: [:sleep(lasts * 1ms)], code, ignores_signals: behavior.is_stubborn }

@@ -2,10 +2,11 @@
 import bytes { Bytes }
 import crc
 import ./supervisor { Supervisor }
+import ./survivors { Traces }
 import ./terms { Terms }
 
-// `boot` names the boot in which the supervisor's clocks were read.
-pub data Record { terms: Terms, boot: Text, supervisor: Supervisor }
+// `boot` names the boot in which the supervisor's clocks were read, and the traces left.
+pub data Record { terms: Terms, boot: Text, supervisor: Supervisor, traces: Traces = Traces {} }
 
 Record is Bytes { is_saved = true }
 

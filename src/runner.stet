@@ -14,7 +14,7 @@ import ./record_file
 import ./report { Report }
 import ./rules { Rule }
 import ./supervisor { Look, Supervisor }
-import ./survivors { Lookout }
+import ./survivors { Lookout, Traces }
 import ./terms { Terms }
 
 pub data Plan { job: Job, refresh_signal: unix.SignalKind, here: Zone, report_path: Path? }
@@ -25,11 +25,14 @@ pub data Recording { path: Path, terms: Terms, boot: Text }
 // Ctrl-Z is caught only to be ignored. It would pause lidwatch and leave the job without limits.
 pub const caught_signals: List<unix.SignalKind> = [:int, :term, :hup, :quit, :tstp]
 
+const still_running = "its last copy is still running"
+
 pub type Runner {
   plan: Plan,
   supervisor: Supervisor,
   recording: Recording?,
   drafted: Mark,
+  traces: Traces = Traces {},
   // How the run ends, if the job isn't to be started at all.
   pub readonly foregone: Outcome? = none,
 }
@@ -57,11 +60,20 @@ pub fn Runner.resume(plan: Plan, take saved: Record, recording: Recording) -> Ru
     }
   }
 
-  now = clocks.read()
-  has_booted = saved.boot != recording.boot or not now.follows(supervisor.timeline.latest)
-  supervisor.carry_on(now, has_booted, plan.job.grace)
-  foregone = supervisor.final_outcome()
-  Runner { plan, drafted: Mark.of(supervisor), supervisor, recording, foregone }
+  file = io.real_path(recording.path)
+  has_booted = saved.boot != recording.boot or not clocks.read().follows(supervisor.timeline.latest)
+  ids: List<Int> = if has_booted or saved.traces.file != file { [] } else { saved.traces.ids }
+  left = survivors.outlasting(ids)
+
+  supervisor.carry_on(clocks.read(), has_booted, plan.job.grace)
+  var foregone = supervisor.final_outcome(), traces = Traces { file }
+  if not left.is_empty() {
+    supervisor.note(:survived(left))
+    traces.ids = ids
+    foregone = foregone else :not_started(:refused(still_running))
+  }
+
+  Runner { plan, drafted: Mark.of(supervisor), supervisor, recording, traces, foregone }
 }
 
 // Returns once the run has ended, and so has any save that was under way.
@@ -102,14 +114,21 @@ fn Runner.run_copies(edit self, signals: sockets.SignalQueue) -> Outcome {
     number = @supervisor.journal.count(entry => entry.event is :started) + 1
     child = @plan.job.start(number) catch StartFailure(cause) { return :not_started(cause) }
     @supervisor.note(:started)
+    @traces.ids = [Exec.pid(child)]
     ending = @follow(child, signals)
 
     left = lookout.survivors()
-    if left is some(pids) and not pids.is_empty() { @supervisor.note(:survived(pids)) }
+    if left is some([]) {
+      @traces.ids = []
+    } else if left is some(pids) {
+      @supervisor.note(:survived(pids))
+      @traces.ids.extend(pids)
+    }
+
     if ending is some(reached) { return reached }
     match left {
       some([]) => {}
-      some(_) => return :not_started(:refused("its last copy is still running"))
+      some(_) => return :not_started(:refused(still_running))
       none => return :not_started(:refused("its last copy may still be running"))
     }
   }
@@ -216,7 +235,12 @@ pub fn Runner.report(self, ending: Outcome?) -> Text {
 }
 
 fn Runner.record(self, recording: Recording) -> List<u8> {
-  Record { terms: recording.terms, boot: recording.boot, supervisor: @supervisor }.encode()
+  Record {
+    terms: recording.terms,
+    boot: recording.boot,
+    supervisor: @supervisor,
+    traces: @traces,
+  }.encode()
 }
 
 // Each of these two does nothing if its file wasn't asked for.
@@ -229,7 +253,7 @@ pub fn Runner.save_record(self) {
 }
 
 // The record goes first, since that's what keeps another lidwatch from beginning the same run.
-pub fn Runner.save_before_starting(self) {
+pub fn Runner.save_before_starting(edit self) {
   // It counts the start in advance, so that a power cut can't give two starts one number.
   var ahead = copy self
   ahead.supervisor.note(:started)
@@ -241,6 +265,7 @@ pub fn Runner.save_before_starting(self) {
     fail e
   }
 
+  if @recording is some(recording) { @traces.file = io.real_path(recording.path) }
   @save_report(none) catch e {
     @save_record()
     fail e

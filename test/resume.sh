@@ -92,3 +92,20 @@ for round in $(seq 10); do
   wait
 done
 seq 10 | cmp - starts
+
+# If lidwatch is killed, the run can be carried on at once, and never meets the job's last copy.
+cat > locker <<'END'
+exec 9> lock
+flock -n 9 || exit 9
+if [ "$LIDWATCH_START" = 6 ]; then exit 0; fi
+touch "locked$LIDWATCH_START"
+sleep 60
+END
+for start in $(seq 5); do
+  "$PROGRAM" --resume killed sh locker &
+  timeout 20 sh -c "until [ -e locked$start ]; do sleep 0.1; done"
+  kill -KILL $!
+  wait $! || true
+done
+expect_exit 0 --resume killed sh locker
+[ "$(grep -c 'off for' err)" = 5 ]

@@ -24,6 +24,21 @@ expect_no_second_copy() {
 # The process that tracks the job is killed, as it might be when memory runs out.
 expect_no_second_copy 'kill -KILL $PPID'
 
+# Nor is a run carried on beside such a process, or beside one that's left when lidwatch is killed
+# along with the tracker. They're paused first, so that neither can tidy up after the other.
+for last_words in 'kill -KILL $PPID' \
+  'both="$PPID $(cut -d " " -f 4 /proc/$PPID/stat)"; sleep 1; kill -STOP $both; kill -KILL $both'
+do
+  set -- --resume run --awake 1s=restart --grace 5s sh job "$last_words"
+  "$PROGRAM" "$@" > out 2> err || true
+  expect_exit 126 "$@"
+  expect_text err "the job couldn't be started: its last copy is still running"
+  flock -w 60 lock true
+  expect_exit 0 "$@"
+  expect_output 'started again'
+  rm started run
+done
+
 # A child that lidwatch was started with, such as the reader in 2> >(tee log), isn't the job's.
 printf '%s\n' 'sleep 4 &' 'exec "$@"' > with_a_child
 launcher='sh with_a_child'
