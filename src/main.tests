@@ -8,7 +8,7 @@ import sockets { FakeSignals }
 import system { Disks, FakeDisk, FakeEnv, FakeLog }
 import tasks
 import unix { FakeProcess, FakeStderr }
-import ./model { Behavior, GivenRule, Interrupt, Interrupts, Second, Story, Work }
+import ./model { Behavior, Cut, GivenRule, Interrupt, Interrupts, Second, Story, Work }
 
 fn jobs() -> FakeExec {
   var fake = FakeExec.new()
@@ -539,31 +539,75 @@ fn script_of(behavior: Behavior) -> Script {
   Script { steps: [:sleep(lasts * 1ms)], code, ignores_signals: behavior.is_stubborn }
 }
 
-// Returns a row's last column, without the length of an awake stretch.
+// Returns a row's last column, without the length of an awake stretch or a time off.
 fn what_happened(row: Str) -> Text {
   what = (row.cut_text(" UTC  ").1 else panic("{row} has no date")).trim()
+  if what.starts_with("off,") { return copy what.cut(':').0 }
+  if what.starts_with("off for") { return "off" }
   if what.starts_with("awake for") { "awake" } else { copy what }
 }
 
-fn expect_to_agree_with_the_model(take story: Story) {
-  // This rule makes sure that the run ends.
-  story.rules.push(GivenRule { kind: :awake, seconds: 50, strength: 3 })
+// Schedules the story's signals that come after the awake time `from`, and returns its incidents.
+fn take_up(story: Story, from: Int) -> List<Incident> {
+  for (at, request) in story.arrivals() {
+    if at > from { Signals.after((at - from) * 1ms, request.signal) }
+  }
 
   var incidents = List<Incident>()
   for at, second in story.seconds {
     (slept, jump) = second.shifts()
-    incidents.push(Incident { at: at * 1s + 0.5s, asleep: slept * 1s, set_by: jump * 1s })
+    time = at * 1s + 0.5s - from * 1ms
+    if time > 0s {
+      incidents.push(Incident { at: time, asleep: slept * 1s, set_by: jump * 1s })
+    }
   }
+
+  incidents
+}
+
+// A test can't kill lidwatch, so it ends that by a signal, and then puts the record back.
+fn play_until_the_cut(arguments: Str, story: Story, turn: model.Turn) {
+  sim.set_max_delay(0ms)
+  incidents = take_up(story, turn.from)
+  _ = tasks.all(
+    () => lidwatch(arguments),
+    () => {
+      _ = tasks.race(() => play(incidents), () => tasks.sleep((turn.to - turn.from) * 1ms))
+      left = io.read("run") catch e { panic("{e}") }
+      Signals.after(1ms, :term)
+      stay_off(5s)
+      Fs.write_file("run", left)
+    },
+  )
+
+  Signals.timed = []
+  Signals.scheduled = []
+  Stderr.bytes = []
+  (slept, jump) = turn.cut.meanwhile.shifts()
+  Process.time_asleep += slept * 1s
+  Clock.ms += (slept + jump) * 1000
+  if turn.cut.boots { boot() }
+}
+
+fn expect_to_agree_with_the_model(take story: Story, cuts: [Cut] = []) {
+  // This rule makes sure that the run ends.
+  story.rules.push(GivenRule { kind: :awake, seconds: 50, strength: 3 })
 
   Exec.register("job", script_of(model.tireless))
   for behavior in story.copies { Exec.register_once("job", script_of(behavior)) }
-  for (at, request) in story.arrivals() { Signals.after(at * 1ms, request.signal) }
 
-  expected = story.expected()
-  arguments = story.rules.map(rule => rule.argument()).join(" ")
-  expect timed("{arguments} --grace 3s job", incidents)
-    == (expected.ending.code, expected.awake * 1ms)
-  expect Exec.signals == expected.signals and Exec.calls.size == expected.starts
+  expected = story.expected(cuts)
+  resume = if cuts.is_empty() { "" } else { "--resume run" }
+  arguments = "{resume} {story.rules.map(rule => rule.argument()).join(" ")} --grace 3s job"
+  for turn in expected.turns { play_until_the_cut(arguments, story, turn) }
+  expect timed(arguments, take_up(story, expected.last_from))
+    == (expected.ending.code, (expected.awake - expected.last_from) * 1ms)
+  expect start_numbers() == List.filled_by(expected.starts, at => "{at + 1}")
+  expect Exec.calls.size == expected.starts
+
+  // The job gets more signals where a test stands in for a power cut, but they aren't in the
+  // report.
+  if cuts.is_empty() { expect Exec.signals == expected.signals }
 
   report = printed().lines().map(line => copy line)
   expect report[1] == "Result:  {expected.ending.words}"
@@ -588,6 +632,21 @@ test "a whole run of any job agrees with the model" (
 
 test "a whole run that may be interrupted agrees with the model" (story: Story) {
   expect_to_agree_with_the_model(story)
+}
+
+type Cuts = List<Cut> where 1 <= it.size <= 4
+
+test "a run that's cut off and carried on agrees with the model" (story: Story, cuts: Cuts) {
+  expect_to_agree_with_the_model(story, cuts)
+}
+
+// With few rules and a job that won't quit, most of these cuts find the run unfinished.
+test "a long run that's cut off and carried on agrees with the model" (
+  rule: GivenRule,
+  seconds: List<Second>,
+  cuts: Cuts,
+) {
+  expect_to_agree_with_the_model(Story { rules: [rule], seconds }, cuts)
 }
 
 test "every way to meet a job on waking agrees with the model" {

@@ -88,9 +88,13 @@ pub fn Story.arrivals(self) -> List<(Int, Request)> {
 // What the job ends with, or the run: an exit code, and the report's words for it.
 pub data Ending { code: u8, words: Text }
 
-// `lines` is the report's last column, without the lengths of the awake stretches.
+// `lines` is the report's last column, without the lengths of the awake stretches and times off.
+// After the `turns` that are cut off, the last lidwatch takes up the run at the awake time
+// `last_from`.
 pub data Expected {
   ending: Ending,
+  turns: List<Turn>,
+  last_from: Int,
   awake: Int,
   starts: Int,
   signals: List<unix.SignalKind>,
@@ -111,6 +115,8 @@ type Run {
   job_ending: Ending = Ending { code: 0, words: "" },
   asked_at: Int? = none,
   stopping: Ending? = none,
+  // What the run gives from then on, once it's finished for good.
+  finished: Ending? = none,
 }
 
 fn Run.start_job(edit self) {
@@ -164,11 +170,30 @@ fn Run.pass_until(edit self, time: Int) -> List<GivenRule> {
   @awake = time
 
   if slept > 0 { @lines.extend(["asleep for {slept}s", "awake"]) }
-  if jump != 0 {
-    length = if jump.abs() == 60 { "1m" } else { "{jump.abs()}s" }
-    @lines.push("the calendar was set {if jump < 0 { "back" } else { "forward" }} by {length}")
-  }
+  @note_correction(jump)
+  @take_due(slept)
+}
 
+fn Run.note_correction(edit self, jump: Int) {
+  if jump == 0 { return }
+  parts = [(jump.abs() / 60, "m"), (jump.abs() % 60, "s")].filter(((count, _)) => count > 0)
+  length = parts.map(((count, unit)) => "{count}{unit}").join(" ")
+  @lines.push("the calendar was set {if jump < 0 { "back" } else { "forward" }} by {length}")
+}
+
+fn Run.note_due(edit self, due: [GivenRule], strength: Int) {
+  for rule in due {
+    mark = if rule.strength < strength { " (outranked)" } else { "" }
+    @lines.push("{rule.reason()}: {action_words[rule.strength]}{mark}")
+    if rule.strength == 3 {
+      stopped = Ending { code: 124, words: "stopped, because {rule.reason()}" }
+      @stopping = @stopping else stopped
+      @finished = @finished else stopped
+    }
+  }
+}
+
+fn Run.take_due(edit self, slept: Int) -> List<GivenRule> {
   var due = List<GivenRule>(), still_pending = List<GivenRule>()
   for rule in @pending {
     is_due = if @time_left(rule) is some(left) { left <= 0 } else { slept >= rule.seconds }
@@ -197,13 +222,9 @@ fn Run.look(edit self) -> Ending? {
   if @asked_at is not none { strength = max(strength, 2) }
   if @stopping is not none or request is not none { strength = 3 }
 
-  for rule in due {
-    mark = if rule.strength < strength { " (outranked)" } else { "" }
-    @lines.push("{rule.reason()}: {action_words[rule.strength]}{mark}")
-    if rule.strength == 3 and @stopping is none {
-      @stopping = Ending { code: 124, words: "stopped, because {rule.reason()}" }
-    }
-  }
+  @note_due(due, strength)
+  has_succeeded = has_ended and @asked_at is none and @job_ending.code == 0
+  if has_succeeded or (ended_by_itself and strength != 2) { @finished = @job_ending }
 
   if request is some(received) {
     words = "lidwatch received {name_of(received.signal)}"
@@ -231,18 +252,77 @@ fn Run.look(edit self) -> Ending? {
   none
 }
 
-// The story has to have a limit that stops the job.
-pub fn Story.expected(self) -> Expected {
-  var run = Run { story: self, pending: @rules.sorted_by(rule => Int(rule.kind)) }
-  run.start_job()
-  loop {
-    ending = run.look() else continue
-    return Expected {
-      ending,
-      awake: run.awake,
-      starts: run.starts,
-      signals: run.signals,
-      lines: run.lines,
+// The power fails a third of a second after a whole one, `later` seconds into a lidwatch's work, if
+// that lasts so long. The next one starts once `meanwhile` has happened, and 5s awake have gone by.
+pub data Cut { later: Soon, meanwhile: Second, boots: Bool }
+
+// One lidwatch takes up the run at the awake time `from`, and its power fails at `to`.
+pub data Turn { from: Int, to: Int, cut: Cut }
+
+// Returns the run as it was last saved, if the power fails at that time.
+fn Run.until(take self, time: Int) -> Run {
+  var run = self, saved = copy run
+  while run.next_look() < time {
+    ending = run.look()
+    if run.lines != saved.lines { saved = run }
+    if ending is not none { break }
+  }
+
+  saved
+}
+
+fn Run.carry_on(edit self, turn: Turn) {
+  var (slept, jump) = turn.cut.meanwhile.shifts()
+  for at, second in @story.seconds {
+    if @awake < at * 1000 + 500 < turn.to {
+      slept += second.shifts().0
+      jump += second.shifts().1
     }
+  }
+
+  off = turn.to - @awake + (5 + slept) * 1000
+  @calendar += off + jump * 1000
+  if turn.cut.boots {
+    @lines.extend(["off, and the laptop booted", "awake"])
+  } else {
+    @elapsed += off
+    @lines.extend(["off", "awake"])
+    @note_correction(jump)
+  }
+
+  @stopping = none
+  due = @take_due(slept: 0)
+  @note_due(due, due.map(rule => Int(rule.strength)).max() else 0)
+  if @finished is none { @start_job() }
+}
+
+// The story has to have a limit that stops the job.
+pub fn Story.expected(self, cuts: [Cut] = []) -> Expected {
+  var run = Run { story: self, pending: @rules.sorted_by(rule => Int(rule.kind)) }
+  var turns = List<Turn>()
+  run.start_job()
+  for cut in cuts {
+    turn = Turn { from: run.awake, to: (run.awake / 1000 + 1 + cut.later) * 1000 + 333, cut }
+    turns.push(turn)
+    if run.finished is none { run = run.until(turn.to) }
+    if run.finished is none { run.carry_on(turn) }
+  }
+
+  last_from = run.awake
+  var ending = run.finished
+  loop {
+    if ending is some(reached) {
+      return Expected {
+        ending: reached,
+        turns,
+        last_from,
+        awake: run.awake,
+        starts: run.starts,
+        signals: run.signals,
+        lines: run.lines,
+      }
+    }
+
+    ending = run.look()
   }
 }
