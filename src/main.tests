@@ -512,6 +512,98 @@ test "a signal leaves the run to be carried on" {
   expect printed().contains("off for 5m\n")
 }
 
+test "a signal after the job's end leaves the run unfinished, unless the job succeeded" {
+  code = each(0, 3)
+  Exec.register("maps", Script { steps: [:sleep(1s)], code })
+  Signals.after(3s, :term)
+
+  // The save after the job's start is still under way when the signal comes.
+  _ = simulate(replay: "slow(Disk.sync_yielding, 3, 9s)", () => timed("--resume run maps"))
+  expect Signals.exit_signal == :term
+  expect lidwatch("--resume run maps") == code
+  expect Exec.calls.size == if code == 0 { 1 } else { 2 }
+}
+
+test "of several that use one file at once, one runs the job" {
+  if each(false, true) { cut_off("maps", 1s) }
+  earlier = Exec.calls.size
+  Env.arguments = ["--resume", "run", "maps"]
+  delay = each(0ms, 1ms, 1m)
+  codes = tasks.all(
+    () => main(),
+    () => {
+      _ = tasks.sleep(delay)
+      main()
+    },
+  )
+  expect codes is (0, 125) | (125, 0) and Exec.calls.size == earlier + 1
+  expect Log.lines == ["lidwatch: can't use run for --resume: it's in use by another lidwatch"]
+}
+
+test "whichever save of the record is slow, the job is stopped on time and the last is kept" {
+  fault = "slow(Disk.sync_yielding, {each(3..=8)}, {each("700ms", "1m")})"
+  arguments = "--resume run --awake 1s=refresh --awake 2s --grace 1s stubborn"
+  var seen = List<unix.SignalKind>()
+  sim.set_max_delay(0ms)
+  (_, code) = simulate(
+    replay: fault,
+    () => tasks.all(
+      () => {
+        _ = tasks.sleep(3s + 10ms)
+        seen = Exec.signals
+      },
+      () => lidwatch(arguments),
+    ),
+  )
+
+  expect code == 124 and seen == [:hup, :term, :cont, :kill]
+  report = printed()
+  expect lidwatch(arguments) == 124 and printed() == report + report
+}
+
+test "whichever save of the record fails, the job is stopped on time and the report says so" {
+  Fs.failing_changes = [each(0..40)]
+  arguments = "--resume run --awake 5s --grace 2s stubborn"
+  (code, awake) = timed(arguments)
+  expect Fs.changes_tried < 40  // So every change gets its turn to fail.
+  if Exec.calls.is_empty() {
+    expect (code, awake) == (125, 0s)  // The first save failed.
+    return
+  }
+
+  expect awake == 7s
+    and printed().contains("Result:  stopped, because the awake limit of 5s passed")
+
+  // It's 125 just if the last save failed, and an earlier failure is noted. The disk's calls are
+  // asked, since one that only fails to copy the old file's permissions still succeeds.
+  has_failed = Disk.publish.calls.count(call => call.result is :done) < Disk.draft.calls.size
+    or Disk.sync_yielding.calls.any(call => call.result is :failed(_))
+  is_noted = printed().contains("couldn't save the record")
+  expect code == if has_failed and not is_noted { 125 } else { 124 }
+  Fs.failing_changes = []
+  expect lidwatch(arguments) == 124 and Exec.calls.size == 1
+}
+
+test "if the record's folder disappears, the job goes on and the report is printed" {
+  io.make_folders("card")
+  code = lidwatch_and("--resume card/run --report report maps", [], 10s, () => {
+    io.remove_tree("card") catch e { panic("{e}") }
+  })
+
+  expect code == 125 and printed() == saved()
+  expect saved().contains("code 0") and saved().count("couldn't save the record") == 1
+}
+
+test "wherever the power fails, the run is carried on, and no start's number is used again" {
+  Fs.power_loss_after = each(0..30)
+  arguments = "--resume run --awake 1m=continue --awake 90s maps"
+  _ = lidwatch(arguments)
+  expect Fs.changes_tried < 30
+  Disk.restart(each(0..3))
+  boot()
+  expect lidwatch(arguments) == 124 and start_numbers() is ["1"] | ["2"] | ["1", "2"]
+}
+
 test "a run isn't carried on beside a process that its last copy left, until that has gone" {
   code = lidwatch_and("--resume run --awake 10s=restart maps", [], 5s, () => {
     Exec.orphans.push(Orphan { pid: 600, is_running: true, ignores_signals: true })
@@ -569,12 +661,15 @@ fn take_up(story: Story, from: Int) -> List<Incident> {
 fn play_until_the_cut(arguments: Str, story: Story, turn: model.Turn) {
   sim.set_max_delay(0ms)
   incidents = take_up(story, turn.from)
+  lasts = (turn.to - turn.from) * 1ms
+
+  // The fake doesn't wake a wait that began before its signal was scheduled.
+  Signals.after(lasts + 1ms, :term)
   _ = tasks.all(
     () => lidwatch(arguments),
     () => {
-      _ = tasks.race(() => play(incidents), () => tasks.sleep((turn.to - turn.from) * 1ms))
+      _ = tasks.race(() => play(incidents), () => tasks.sleep(lasts))
       left = io.read("run") catch e { panic("{e}") }
-      Signals.after(1ms, :term)
       stay_off(5s)
       Fs.write_file("run", left)
     },

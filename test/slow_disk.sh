@@ -12,6 +12,13 @@ limits='--awake 0.5s=continue --awake 1s'
 expect_no_text out overran
 expect_text err 'sent the job SIGTERM'
 
+# Nor does it hold up the record, whose copy shows the second limit as passed.
+limits='--awake 0.5s=continue --awake 1s=continue'
+copier='[ $LIDWATCH_START = 2 ] || { yes >&2 & sleep 3; cp run cut; }'
+"$PROGRAM" --resume run --report /dev/stderr $limits sh -c "$copier" 2>&1 | { sleep 5; tail > err; }
+expect_exit 0 --resume cut $limits sh -c "$copier"
+expect_text err 'the awake limit of 1s passed'
+
 # A save has two syncs and a rename, so the job starts after 4s, and the next save lasts until 8s.
 for stall in fsync,fdatasync:delay_enter=2s /^rename:delay_enter=4s; do
   use_strace -e "trace=${stall%:*}" -e "inject=$stall"
