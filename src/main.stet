@@ -32,6 +32,29 @@ claim before job.Job.start {
 claim before job.Job.start { supervisor.Supervisor.decide never returned :finish(_) }
 claim never uses Exec.spawn except [job.Job.start]
 
+// A run that was saved as finished never starts its job again, and nor does one whose stop came due
+// in the time off.
+claim before job.Job.start {
+  every record_file.load returned found {
+    if found is some(saved) { saved.supervisor.final_outcome() is none }
+  }
+}
+
+claim before job.Job.start {
+  every supervisor.Supervisor.carry_on(run, _, _, _) returned _ { run.final_outcome() is none }
+}
+
+claim before job.Job.start {
+  every survivors.outlasting returned left { left.is_empty() }
+}
+
+// A run that's in the file is never begun afresh, and a file that's refused starts and saves
+// nothing.
+claim before supervisor.Supervisor.new { record_file.load never returned some(_) }
+claim before job.Job.start { Runner.save_before_starting returned _ }
+claim before io.save { record_file.load never failed }
+claim before record_file.save { record_file.load never failed }
+
 // One supervisor sees the whole run, and the job is only signaled where its orders are carried out.
 claim before supervisor.Supervisor.new { supervisor.Supervisor.new never called }
 claim never uses Exec.signal except [Runner.follow]

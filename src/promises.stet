@@ -18,6 +18,7 @@ spec fn differ_only_in_dates(one: Supervisor, other: Supervisor) -> Bool {
   has_same_uptimes(one.timeline.first, other.timeline.first)
     and has_same_uptimes(one.timeline.latest, other.timeline.latest)
     and (one.grace, one.job, one.verdict) == (other.grace, other.job, other.verdict)
+    and (one.stop, one.own_end) == (other.stop, other.own_end)
     and one.pending == other.pending
     and every rule in one.pending { rule.trigger is not :calendar(_) }
 }
@@ -66,6 +67,63 @@ pub fn calendar_moves_no_other_limit(
   prove as_it_was.needs_a_look(look.now, other_wait)
   prove corrected.needs_a_look(moved, wait)
   order == other_order and wait == other_wait
+}
+
+// Nor does it matter what the calendar says when such a run is carried on, after a boot or not.
+pub fn calendar_moves_no_other_limit_while_off(
+  edit as_it_was: Supervisor,
+  edit corrected: Supervisor,
+  now: Reading,
+  has_booted: Bool,
+  date: Moment,
+) {
+  proved require differ_only_in_dates(as_it_was, corrected)
+  require as_it_was.final_outcome() is none
+  require has_booted or now.follows(as_it_was.timeline.latest)
+  claim differ_only_in_dates(as_it_was, corrected)
+
+  moved = Reading { ..now, calendar: date }
+  proof filter_same(
+    as_it_was.pending,
+    rule => as_it_was.passes_while_off(rule, now, has_booted),
+    rule => corrected.passes_while_off(rule, moved, has_booted),
+  )
+  proof filter_same(
+    as_it_was.pending,
+    rule => not as_it_was.passes_while_off(rule, now, has_booted),
+    rule => not corrected.passes_while_off(rule, moved, has_booted),
+  )
+
+  as_it_was.carry_on(now, has_booted, as_it_was.grace)
+  corrected.carry_on(moved, has_booted, corrected.grace)
+}
+
+// However long the time off, and whatever the clocks say after it, the job is stopped just when its
+// awake time before and after adds up to the allowance.
+pub fn time_off_leaves_the_allowance_as_it_was(
+  take supervisor: Supervisor,
+  allowance: Duration,
+  now: Reading,
+  has_booted: Bool,
+  later: Reading,
+) -> Bool {
+  spec saved = (old supervisor).timeline.awake()
+  require supervisor.pending == [Rule { trigger: :awake(allowance), action: :stop }]
+  require supervisor.final_outcome() is none and supervisor.timeline.awake() < allowance
+  require (has_booted or now.follows(supervisor.timeline.latest)) and later.follows(now)
+  claim result == (saved + later.awake_since(now) >= allowance)
+
+  supervisor.carry_on(now, has_booted, supervisor.grace)
+  supervisor.decide(Look { now: later }) is :ask_to_quit
+}
+
+// No later look can reopen a finished run, so no later save can either.
+pub fn a_finished_run_stays_finished(take supervisor: Supervisor, look: Look) -> Bool {
+  require look.now.follows(supervisor.timeline.latest) and supervisor.final_outcome() is not none
+  claim result
+
+  _ = supervisor.decide(look)
+  supervisor.final_outcome() is not none
 }
 
 // The wait is never what makes lidwatch late: at any instant before it's over, no rule is due and

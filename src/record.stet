@@ -25,3 +25,6 @@ pub fn decode(saved: [u8]) -> Record? {
   if rest.be32(body.size) != crc.crc32(0, body) { return none }
   bytes.try_decode<Record>(body)
 }
+
+// Nothing is lost or changed on the way.
+claim every saved: Record { decode(saved.encode()) == saved }

@@ -3,6 +3,10 @@ part of supervisor
 
 // Returns none if the run is unfinished, so that it could be carried on.
 pub fn Supervisor.final_outcome(self) -> Outcome? {
+  claim (result is none) == (@own_end is none and @stop is none)
+  claim if @own_end is some(end) { result == :ended(end) }
+  claim if @own_end is none and @stop is some(rule) { result == :stopped(rule) }
+
   if @own_end is some(end) { return :ended(end) }
   :stopped(try @stop)
 }

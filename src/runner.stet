@@ -49,6 +49,24 @@ pub fn Runner.new(plan: Plan, given_rules: [Rule], recording: Recording?) -> Run
 
 // Carries on the run in `saved`, unless it's finished. Then the record is left as it is.
 pub fn Runner.resume(plan: Plan, take saved: Record, recording: Recording) -> Runner {
+  // The run goes on from just where it was saved, and the clocks of two boots are never compared.
+  claim if succeeds {
+    if (old saved).supervisor.final_outcome() is some(ending) {
+      result.foregone == ending
+        and result.supervisor == (old saved).supervisor
+        and result.recording is none
+    } else {
+      result.recording is not none
+        and (last clocks.read returned now
+          and result.supervisor.timeline.resumes(
+            (old saved).supervisor.timeline,
+            now,
+            (old saved).boot != recording.boot
+              or not now.follows((old saved).supervisor.timeline.latest),
+          ))
+    }
+  }
+
   var supervisor = take saved.supervisor
   if supervisor.final_outcome() is some(ending) {
     return Runner {
@@ -61,11 +79,13 @@ pub fn Runner.resume(plan: Plan, take saved: Record, recording: Recording) -> Ru
   }
 
   file = io.real_path(recording.path)
-  has_booted = saved.boot != recording.boot or not clocks.read().follows(supervisor.timeline.latest)
-  ids: List<Int> = if has_booted or saved.traces.file != file { [] } else { saved.traces.ids }
+  is_same_boot = saved.boot == recording.boot
+  ids: List<Int> = if is_same_boot and saved.traces.file == file { saved.traces.ids } else { [] }
   left = survivors.outlasting(ids)
 
-  supervisor.carry_on(clocks.read(), has_booted, plan.job.grace)
+  now = clocks.read()
+  has_booted = not (is_same_boot and now.follows(supervisor.timeline.latest))
+  supervisor.carry_on(now, has_booted, plan.job.grace)
   var foregone = supervisor.final_outcome(), traces = Traces { file }
   if not left.is_empty() {
     supervisor.note(:survived(left))
@@ -235,6 +255,10 @@ pub fn Runner.report(self, ending: Outcome?) -> Text {
 }
 
 fn Runner.record(self, recording: Recording) -> List<u8> {
+  claim before Record.encode(saved) {
+    saved.supervisor == @supervisor and saved.boot == recording.boot
+  }
+
   Record {
     terms: recording.terms,
     boot: recording.boot,
