@@ -80,6 +80,7 @@ fn read_record(file: io.File) -> Record? {
 // lidwatch holds, and fails with `exists` or `busy` if another has the name, or is about to.
 pub fn save(path: Path, contents: [u8]) {
   target = file_details.resolve_link(path)
+  if target.display().ends_with("/") { fail io.error(path, :is_folder) }
   name = target.name() else fail io.error(path, :is_folder)
   folder = match FileInfo.open_parent(target, :manage) {
     :ok(handle) => handle

@@ -84,3 +84,8 @@ test "whichever step of a save fails, the file stays whole and locked, and can b
   save("run", saved_in("third"))
   expect io.read("run") == saved_in("third") and io.list_names(".") == ["run"]
 }
+
+test "a name that ends in a slash makes no file" {
+  expect save("run/", saved_in("first")) fails io.Error { reason: :is_folder, .. }
+  expect io.list_names(".").is_empty()
+}
