@@ -42,3 +42,26 @@ expect_exit 124 --elapsed 1h=refresh --after-sleep 2h=restart --elapsed 8h sh jo
 expect_sleep 9h 8h
 expect_no_text out 'started again'
 expect_no_text out refreshed
+
+# carry_on BEFORE AFTER CODE: cuts a run off under one shift, and carries it on under another.
+carry_on() {
+  rm -f run
+  rules='--awake 1m --elapsed 8h --after-sleep 1s=stop'
+  copier='[ $LIDWATCH_START = 2 ] || cp run cut'
+  echo "$1" > shift
+  expect_exit 0 --resume run $rules sh -c "$copier"
+  echo "$2" > shift
+  expect_exit "$3" --resume cut $rules sh -c "$copier"
+}
+
+carry_on '0 0' '3600 86400 3600' 0
+expect_text err 'off for 2h'
+expect_text err 'the calendar was set forward'
+
+carry_on '0 0' '32400 -32400' 124
+expect_text err 'stopped, because the elapsed limit'
+
+# The clocks have gone back, as they do at a boot.
+carry_on '3600 0' '0 90000' 0
+expect_text err 'off, and the laptop booted: the calendar moved forward by 1d'
+expect_text err ', 0:00:00.0 off'
