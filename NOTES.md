@@ -79,7 +79,8 @@ These are about `--resume`, and were decided without the owner.
   A stop gives 124 without a start, and a refresh or a restart is met by the start itself.
 - Limits and sleep rules are compared by meaning and in any order, so `90m` is `1.5h=stop`. But
   `06:00` differs from a date, even one for the same moment. The working folder isn't compared.
-- A start that failed isn't counted in `LIDWATCH_START`.
+- A start that failed isn't counted in `LIDWATCH_START`. The first save counts its start in advance,
+  so a power cut or a signal just then can skip a number.
 - FILE has to be writable, even if its run is finished. If it's removed during the run, the next
   save makes it again. If another file has taken its place, saves fail and leave that one alone.
 - If a process from FILE's last copy of the job is still running after 2s, the job isn't started,

@@ -36,16 +36,52 @@ strongest action is taken. From weakest to strongest:
 | `stop` | Sends SIGTERM, and SIGKILL after 10s of awake time, or `--grace LENGTH`. |
 
 The job's output passes through. Its input is empty, since a restart couldn't replay it, so write
-`sh -c './make-maps < fields'` to give it some.
+`sh -c './make-maps < fields'` to give it some. It finds in `LIDWATCH_START` which start of the run
+this is, from 1 and counting restarts, so that it can pick up its own work.
+
+**A paused lidwatch holds the job to no limit.** It ignores Ctrl-Z, but SIGSTOP pauses it, and so
+does being in a background pipeline where another program reads the terminal. The job runs on.
 
 The exit code is the job's own, or 128 plus the signal that ended it. Otherwise it's 124 if a limit
 or a rule stopped the job, 125 if lidwatch itself failed or was given a wrong option, 126 if the job
 couldn't be run or safely restarted, and 127 if it wasn't found.
 
+## Carrying a run on
+
+With `--resume FILE`, one command is safe to run at every boot:
+
+    out/lidwatch --resume north.run --awake 4h --calendar 06:00 ./make-maps north
+
+FILE holds the whole run, so a copy serves as well. It's saved before the job starts, after each
+event and each awake minute, and at the end. A power cut loses only what came after the last save.
+
+| If FILE | Then |
+|-|-|
+| doesn't exist | A new run begins. To begin another later, remove FILE. |
+| has an unfinished run | The job starts again, with the allowances that were left. |
+| has a finished run | The job isn't started, and you get that run's report and exit code again. |
+| isn't a whole record, is in use, or is the report's file | Lidwatch exits with 125, and changes nothing. |
+| has another job, or other arguments, limits or sleep rules | The same. Other options may differ. |
+
+A run is finished once the job has ended by itself and isn't to be restarted, or a stop has come
+due. A job that couldn't be started leaves it unfinished. So does a signal to lidwatch, as at
+shutdown, unless the job had already succeeded or a stop had come due.
+
+The time off, from the last save until the run is carried on, is never awake time and triggers no
+sleep rule. It counts as elapsed time if the laptop hasn't booted in between. **After a boot it
+counts as zero,** since only the calendar could measure it, and that may be wrong. So `--elapsed`
+doesn't count the hours that a battery lay flat. For that use `--calendar`, which keeps the moment
+that was fixed at the first start.
+
+Limits that passed in the time off come due together, before the job starts. A stop gives 124
+without starting it. A refresh or a restart is met by the start itself.
+
 ## The report
 
 It's printed on standard error at the end. With `--report FILE` it's kept in that file instead, and
 saved after each event and each awake minute, so there's one to read even if the battery dies.
+**`--report` replaces whatever its file held,** even the job's own output or an earlier run's
+report.
 
     Job:     maps north
     Result:  stopped, because the calendar limit of 2027-01-08 06:00:00 UTC passed
@@ -71,6 +107,10 @@ saved after each event and each awake minute, so there's one to read even if the
     23:45:01.0              2027-01-08 07:38:01 UTC    sent the job SIGTERM
     23:45:01.0              2027-01-08 07:38:01 UTC    the job was ended by SIGTERM
 
+A run that was carried on is reported from its first start. Each time off has a row, such as "off
+for 5m" or "off, and the laptop booted: the calendar moved forward by 9h", and the Time line ends
+with their total, as in ", 0:05:00.0 off".
+
 The clocks are read once a second, so an action can come up to a second after waking. A gap's length
 is measured, but its place is only known to half a second. Sleeps within the same second count as
 one. A sleep or a correction of under 0.1s isn't listed, and triggers no sleep rule.
@@ -90,8 +130,12 @@ For any readings of the clocks, it's proved of lidwatch's decisions that:
 - A job that ended before it was asked to quit keeps its own exit code, unless it's restarted or
   lidwatch has received a signal. Any other run ends by the last such signal or, if there was none,
   names the rule that stopped it.
-- Each instant of the run is in exactly one awake stretch or gap, and each sleep that's seen adds
-  one gap of exactly its length.
+- Each instant of the run is in exactly one awake stretch, gap or time off, and each sleep that's
+  seen adds one gap of exactly its length.
+- Carrying a run on leaves its awake time just as it was saved, and adds the time off to its elapsed
+  time, or nothing after a boot. Just the limits that have passed by then come due, and no sleep
+  rule does. What the calendar says then changes nothing in a run that has no calendar limit.
+- A stop that has come due finishes the run, and no later look at the clocks reopens a finished run.
 
 It's proved of the code around those decisions that:
 
@@ -101,11 +145,14 @@ It's proved of the code around those decisions that:
   and sends no other itself but a SIGCONT when the job is asked to quit.
 - The job is only started again once the last copy is reported to have ended and a search has then
   found none of its processes, and never after a stop.
+- A record reads back just as it was written. The job is never started if the record that was read
+  is finished, or if a stop came due in the time off. Once FILE has been found unfit, nothing is
+  saved.
 - The loop that follows the job touches no file and prints nothing.
 - The exit code for each outcome is the one given above.
-- The report's table has one row for each stretch, gap and recorded event, with each event under
-  the stretch in which it was noticed. Each rule that came due is recorded once, and is marked
-  "(outranked)" exactly when a stronger action was taken or under way.
+- The report's table has one row for each stretch, gap, time off and recorded event, with each
+  event under the stretch in which it was noticed. Each rule that came due is recorded once, and is
+  marked "(outranked)" exactly when a stronger action was taken or under way.
 
 ## What's only tested
 
@@ -115,13 +162,21 @@ It's proved of the code around those decisions that:
   search finds one that the runtime gave up on or lost track of.
 - **Waking on time.** The proof is about the wait that's asked for. test/slow_disk.sh checks that
   the thread that saves the report doesn't hold up the loop.
+- **That one FILE never has two copies running.** A lock on FILE keeps out a second lidwatch, and
+  test/resume.sh races several. The lock goes if lidwatch is killed, so the next one looks for the
+  job's saved process group and survivors. If the runtime's tracker was killed too, that misses a
+  process that left the group, and a job that started after the last save.
+- **Saving the record:** when it's saved, that a power cut leaves it whole, and that a damaged one
+  is refused. So are noticing a boot, what a signal after the job's end leaves, and the number in
+  `LIDWATCH_START`.
 - Reading the clocks, parsing the options, and working out a calendar limit's moment.
 - The rest of the report's wording, its times and totals, and printing and saving it.
 - Ending by the signal that was received, and the exit code 125.
 
 The tests compare whole simulated runs with a model, down to the events in the report. Their jobs
-succeed, fail, quit at once or refuse to, and some runs are interrupted. The scripts run the built
-program on real processes, with the kernel's clock readings shifted as a sleep would shift them, or
-with its system calls slowed or refused. None really suspends a machine.
+succeed, fail, quit at once or refuse to, and some runs are interrupted, or cut off and carried on.
+The scripts run the built program on real processes, with the kernel's clock readings shifted as a
+sleep would shift them, or with its system calls slowed or refused. None really suspends or boots a
+machine.
 
 That the running clock and the uptime never go back is checked at run time, against the last look.
