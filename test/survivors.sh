@@ -24,20 +24,30 @@ expect_no_second_copy() {
 # The process that tracks the job is killed, as it might be when memory runs out.
 expect_no_second_copy 'kill -KILL $PPID'
 
-# Nor is a run carried on beside such a process, or beside one that's left when lidwatch is killed
-# along with the tracker. They're paused first, so that neither can tidy up after the other.
-for last_words in 'kill -KILL $PPID' \
-  'both="$PPID $(cut -d " " -f 4 /proc/$PPID/stat)"; sleep 1; kill -STOP $both; kill -KILL $both'
-do
-  set -- --resume run --awake 1s=restart --grace 5s sh job "$last_words"
-  "$PROGRAM" "$@" > out 2> err || true
+expect_no_carrying_on() {
   expect_exit 126 "$@"
   expect_text err "the job couldn't be started: its last copy is still running"
   flock -w 60 lock true
   expect_exit 0 "$@"
   expect_output 'started again'
   rm started run
-done
+}
+
+# Nor is a run carried on beside such a process.
+set -- --resume run --awake 1s=restart --grace 1s sh job 'kill -KILL $PPID'
+expect_exit 126 "$@"
+expect_no_carrying_on "$@"
+
+# Nor beside one that's left when lidwatch is killed along with the tracker. Lidwatch is paused
+# first, so that it can't note what happened.
+set -- --resume run --awake 1s=restart --grace 1m sh job 'echo $PPID > tracker; sleep 5'
+"$PROGRAM" "$@" > out 2> err &
+timeout 20 sh -c 'until [ -s tracker ]; do sleep 0.1; done'
+kill -STOP $!
+kill -KILL "$(cat tracker)"
+kill -KILL $!
+wait $! || true
+expect_no_carrying_on "$@"
 
 # A child that lidwatch was started with, such as the reader in 2> >(tee log), isn't the job's.
 printf '%s\n' 'sleep 4 &' 'exec "$@"' > with_a_child
