@@ -1,15 +1,12 @@
 # Notes
 
 ## Open questions
-These are about `--resume`, and were decided without the owner.
+These are about `--retry`, and were decided without the owner.
 
-- **Has a job "already succeeded" if it exits with 0 just as lidwatch gets a signal?** Yes, if
-  lidwatch hadn't yet asked it to quit. So a job that catches a shutdown's SIGTERM shouldn't exit
-  with 0 unless its work is done.
-- **What if the job fails, and the signal comes during the last save?** The run stays finished, with
-  the job's code, as rule 8 requires. A signal before that save leaves it unfinished.
-- **Should a restart wait until the record is saved?** It doesn't, since a slow save holds up no
-  limit. So a power cut before that save is over can repeat that start's `LIDWATCH_START`.
+- **What if the job fails just as a stop comes due, with retries left?** It isn't retried, as rules
+  5 and 6 require. The exit code is the job's own and not 124, as it is without `--retry`.
+- **Is a retry used up if the job then can't be started?** Yes. The run ends with 126 or 127 and is
+  unfinished, so carrying it on makes the start that the retry paid for.
 
 ## Rules that must always hold
 1. Sleep never uses up my awake-time allowance, nor the time that my job, or any process that it
@@ -24,10 +21,12 @@ These are about `--resume`, and were decided without the owner.
    uses none of my awake allowance.
 8. A run saved as finished never starts its job again, and one `--resume` FILE never has two copies
    running.
+9. A run never gets more retries than I allowed, and carrying it on gives back none that was saved
+   as used.
 
 ## Other rules
-- A restart doesn't renew the limits, so a job that keeps being restarted still has to finish within
-  its allowance.
+- A restart or a retry doesn't renew the limits, so a job that keeps being started again still has
+  to finish within its allowance.
 - If the job ends just as the laptop wakes, before it can be restarted, it's done if it succeeded.
   If it failed, the sleep may have broken it, so the restart goes ahead.
 - If the job has just ended by itself, a rule is only marked "outranked" if the job is started
@@ -53,8 +52,8 @@ These are about `--resume`, and were decided without the owner.
 - The job counts as running until its last process has gone. Those that it leaves behind get
   SIGTERM, and are killed after the grace. If lidwatch is killed, they're all killed at once.
 - A process that can't be killed, as under sudo, is given up on, and the report gives its ID. If the
-  job was to be restarted, it isn't, and the run ends with 126 without waiting for it. The same goes
-  if lidwatch can't look for such processes.
+  job was to be restarted or retried, it isn't, and the run ends with 126 without waiting for it.
+  The same goes if lidwatch can't look for such processes.
 - The job gets no open files but its three standard streams. If it reads from the terminal, as for a
   password, it's paused. The report doesn't say so, and that time counts as awake.
 - SIGINT, SIGTERM, SIGHUP and SIGQUIT stop the job as a limit would, and lidwatch then ends by that
@@ -68,11 +67,25 @@ These are about `--resume`, and were decided without the owner.
 - A slow save holds up no limit or signal, but lidwatch doesn't exit until the last one is over. The
   first save comes before the job starts, and its time counts toward the limits.
 
+### With `--retry`
+- A job that lidwatch asked to quit hasn't failed, however it ends. One that dies of a refresh has.
+- If the job fails just as a restart comes due, that's a restart, and uses no retry. A refresh that
+  comes due just as the job is retried isn't sent, and is marked "outranked".
+- The job isn't retried once lidwatch has received a signal. But if a shutdown kills the job before
+  it signals lidwatch, that's a failure like any other, and uses a retry.
+- A retry's row keeps the N that was given at the time. A larger N doesn't reopen a finished run.
+
 ### With `--resume`
 - The record is saved like the report, by the last two rules above, and before it. A slow save of
   one doesn't hold up the other, until the last saves.
-- A run is finished once the job has ended by itself and isn't to be restarted, or a stop has come
-  due, even while the job was quitting for a signal. Its report then gives that as the result.
+- A restart or a retry doesn't wait until the record is saved. So a power cut before that save is
+  over can repeat that start's `LIDWATCH_START`, and give that retry back.
+- A run is finished once the job has ended by itself and isn't to be started again, or a stop has
+  come due, even while the job was quitting for a signal. Its report then gives that as the result.
+- A job that exits with 0 just as lidwatch gets a signal has succeeded, and so finishes the run, if
+  lidwatch hadn't yet asked it to quit.
+- If the job has failed for the last time, a signal before the last save leaves the run unfinished.
+  If it comes during that save, the run stays finished, with the job's code.
 - Time off runs from the last save. It's never awake time and triggers no sleep rule. It counts as
   elapsed, or as zero after a boot. Clocks that are behind the record's also mean a boot.
 - Limits that passed in the time off come due together, and the weaker ones are marked "outranked".
