@@ -1,7 +1,7 @@
 // What was seen and done during a run, for the report.
 import unix
 import ./outcome { JobEnd }
-import ./rules { Rule }
+import ./rules { Retries, Rule }
 import ./timeline { Span }
 
 // What lidwatch can keep in a file.
@@ -18,6 +18,7 @@ pub type Event =
   | ended(JobEnd)
   | survived(List<Int>)  // These processes were still running after the job's end.
   | not_saved(Kept, Text)
+  | retried(number: Retries, allowed: Retries)
 
 // `span` is the position in the timeline of the awake stretch in which the event was noticed, and
 // `at` is the elapsed time.

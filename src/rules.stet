@@ -14,6 +14,9 @@ pub type Trigger = awake(Duration) | elapsed(Duration) | calendar(Moment) | slee
 
 pub data Rule { trigger: Trigger, action: Action }
 
+// How many times a job that failed may be started again, or has been.
+pub type Retries = Int where 0 <= it <= 100
+
 // The readings from when the run began, from the last look at the clocks, and from this one.
 pub data Progress { start: Reading, previous: Reading, now: Reading }
 

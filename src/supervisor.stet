@@ -7,7 +7,7 @@ import unix
 import ./clocks { ClockTime, Reading }
 import ./journal { Entry, Event }
 import ./outcome { JobEnd, Outcome }
-import ./rules { Action, Progress, Rule }
+import ./rules { Action, Progress, Retries, Rule }
 import ./timeline { Timeline }
 
 // Timers stand still during a sleep and ignore the calendar, so both are found by looking this
@@ -36,6 +36,9 @@ pub type Supervisor {
   // by itself, if it isn't to be started again.
   stop: Rule? = none,
   own_end: JobEnd? = none,
+  // More may have been used than are allowed now, if the run was carried on with fewer.
+  retries_allowed: Retries = 0,
+  pub readonly retries_used: Retries = 0,
 }
   claim @verdict is none or @job is not :running
   claim @verdict is none | some(:stopped(_) | :interrupted(_))
@@ -43,13 +46,24 @@ pub type Supervisor {
 
 pub Supervisor is Bytes
 
-pub fn Supervisor.new(start: Reading, all_rules: [Rule], grace: Duration) -> Supervisor {
+pub fn Supervisor.new(
+  start: Reading,
+  all_rules: [Rule],
+  grace: Duration,
+  retries: Retries = 0,
+) -> Supervisor {
   claim result.timeline.first == start and result.pending == all_rules and result.grace == grace
   claim result.timeline.latest == start and result.timeline.spans.size == 1
   claim result.job is :running and result.verdict is none and result.journal.is_empty()
   claim result.final_outcome() is none
+  claim result.retries_allowed == retries and result.retries_used == 0
 
-  Supervisor { timeline: Timeline.new(start), pending: copy all_rules, grace }
+  Supervisor {
+    timeline: Timeline.new(start),
+    pending: copy all_rules,
+    grace,
+    retries_allowed: retries,
+  }
 }
 
 // Whether a look is called for at `wait` after `now`, if the laptop stays awake and nobody sets the
@@ -161,17 +175,21 @@ fn Supervisor.note_what_was_seen(
   if look.ended is some(end) { @note(:ended(end)) }
 }
 
-// Returns the action that's about to be taken or is under way, given the strongest that's `due`.
+fn Supervisor.has_a_retry_left(self) -> Bool { @retries_used < @retries_allowed }
+
+// Returns the action that's about to be taken or is under way, given the strongest that's `due`. A
+// retry ranks as a restart.
 fn Supervisor.prevailing_action(self, look: Look, due: [Rule], strongest: Action) -> Action {
   if @verdict is not none or look.interrupt is not none { return :stop }
-  if @job is not :running {
-    return if strongest is :stop { :stop } else { :restart }
+  if @job is :running {
+    end = look.ended else return strongest
+
+    // Nothing more can be done to a job that has ended by itself, but to restart one that failed.
+    has_another_try = @has_a_retry_left() or due.any(rule => rule.action is :restart)
+    if end == :exited(0) or not has_another_try { return :carry_on }
   }
 
-  // Nothing more can be done to a job that has ended by itself, but to restart one that failed.
-  is_past_acting_on =
-    look.ended is some(end) and (end == :exited(0) or not due.any(rule => rule.action is :restart))
-  if is_past_acting_on { :carry_on } else { strongest }
+  if strongest is :stop { :stop } else { :restart }
 }
 
 spec fn Supervisor.progress_at(self, now: Reading) -> Progress {
@@ -208,6 +226,9 @@ pub fn Supervisor.decide(edit self, look: Look) -> Order {
   spec must_stop = before.is_called_for(:stop, look.now) or look.interrupt is not none
   spec must_restart = before.is_called_for(:restart, look.now)
   spec must_refresh = before.is_called_for(:refresh, look.now)
+  spec has_failed = before.job is :running and look.ended is some(end) and end != :exited(0)
+  spec may_retry = before.retries_used < before.retries_allowed
+  spec must_retry = has_failed and may_retry and not must_stop and not must_restart
 
   // A job that's at work gets the strongest action that's called for, and no other.
   claim if before.job is :running and look.ended is none {
@@ -229,11 +250,15 @@ pub fn Supervisor.decide(edit self, look: Look) -> Order {
   // The run neither ends nor starts a second copy while the job is still there.
   claim (result is :start_again | :finish(_)) == (look.ended is not none)
   claim (result is :start_again)
-    == (look.ended is some(end)
+    == (look.ended is not none
       and not must_stop
       and before.verdict is none
-      and (before.job is not :running or (must_restart and end != :exited(0))))
+      and (before.job is not :running or (has_failed and (must_restart or may_retry))))
   claim if result is :start_again { @job is :running }
+
+  // A retry is used just when a job that failed by itself is started again with no rule's help.
+  claim @retries_used == before.retries_used + if must_retry { 1 } else { 0 }
+  claim @retries_allowed == before.retries_allowed
 
   // The job is killed once it has had its grace in awake time, and no sooner.
   claim (result is :kill)
@@ -280,15 +305,17 @@ pub fn Supervisor.decide(edit self, look: Look) -> Order {
   // Whatever the order, the timeline gains the time since the last look, with any sleep as a gap.
   claim @timeline.extends(before.timeline, look.now)
 
-  // The journal gains what was seen, under the stretch that it was seen in, and loses nothing.
+  // The journal gains what was seen and then any retry, under the stretch that it was seen in, and
+  // loses nothing.
   claim @journal
     == before.journal
       + events_of(
         look,
         before.timeline.latest,
         before.due_at(look.now),
-        @action_in_effect(result, must_restart and look.ended != :exited(0)),
+        @action_in_effect(result, has_failed and (must_restart or may_retry)),
       ).map(event => @dated(event))
+      + if must_retry { [@dated(:retried(@retries_used, @retries_allowed))] } else { [] }
 
   // Limits stay as they were set, even across a restart, until they pass.
   claim @timeline.first == before.timeline.first and @timeline.latest == look.now
@@ -310,6 +337,12 @@ pub fn Supervisor.decide(edit self, look: Look) -> Order {
     if look.interrupt is none {
       // The job resumes before this look, and may fail at once because of the sleep.
       if action is :restart and end != :exited(0) { return :start_again }
+      if action is not :stop and end != :exited(0) and @has_a_retry_left() {
+        @retries_used += 1
+        @note(:retried(@retries_used, @retries_allowed))
+        return :start_again
+      }
+
       @own_end = end
       return :finish(:ended(end))
     }

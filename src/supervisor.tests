@@ -4,7 +4,9 @@ const deadline = Rule { trigger: :elapsed(8h), action: :stop }
 const stale = Rule { trigger: :sleep(2h), action: :restart }
 const nap = Rule { trigger: :sleep(10m), action: :refresh }
 
-fn with_every_action() -> Supervisor { Supervisor.new(morning(), [nap, deadline, stale], 10s) }
+fn with_every_action(retries: Retries = 0) -> Supervisor {
+  Supervisor.new(morning(), [nap, deadline, stale], 10s, retries)
+}
 
 fn Supervisor.pass(
   edit self,
@@ -72,6 +74,47 @@ test "when the job ends on waking, a rule is only outranked by an action that ha
     _ = supervisor.pass(asleep: asleep, ended: :exited(code))
     expect supervisor.outranked() == outranked
   }
+}
+
+test "a job that fails is started again until the retries run out" {
+  retries = each(0, 1, 100)
+  end = each<JobEnd>(:exited(1), :exited(255), :killed(9))
+  var supervisor = with_every_action(retries)
+  for number in 1..=retries {
+    expect supervisor.pass(ended: end) == :start_again and supervisor.final_outcome() is none
+    expect supervisor.journal.last_items(2).map(entry => entry.event)
+      == [:ended(end), :retried(number, retries)]
+  }
+
+  expect supervisor.pass(ended: :exited(7)) == :finish(:ended(:exited(7)))
+  expect supervisor.retries_used == retries
+}
+
+test "a retry ranks as a restart, but isn't used if a restart or a stop is due" {
+  (asleep, code, order, used, outranked) = each<(Duration, u8, Order, Int, List<Rule>)>(
+    (1h, 0, :finish(:ended(:exited(0))), 0, []),
+    (1h, 1, :start_again, 1, [nap]),
+    (3h, 1, :start_again, 0, [nap]),
+    (9h, 1, :finish(:ended(:exited(1))), 0, [nap, stale]),
+  )
+
+  var supervisor = with_every_action(retries: 3)
+  expect supervisor.pass(asleep: asleep, ended: :exited(code)) == order
+  expect supervisor.retries_used == used and supervisor.outranked() == outranked
+}
+
+test "a job that was asked to quit, or fails as a signal comes, uses no retry" {
+  var supervisor = with_every_action(retries: 3)
+  expect supervisor.pass(asleep: 3h) == :ask_to_quit
+  expect supervisor.pass(ended: :killed(15)) == :start_again
+  if each(false, true) {
+    expect supervisor.pass(asleep: 6h) == :ask_to_quit
+    expect supervisor.pass(ended: :killed(15)) == :finish(:stopped(deadline))
+  } else {
+    expect supervisor.pass(ended: :killed(15), interrupt: :term) == :finish(:interrupted(:term))
+  }
+
+  expect supervisor.retries_used == 0
 }
 
 test "a run is put down to the limit that stopped it, and not to one that passed later" {
