@@ -165,6 +165,79 @@ test "the job is told which start it is" {
   expect start_numbers() == ["1", "2", "3"]
 }
 
+// Registers the job "flaky", which fails after 20s with these codes in turn, and then succeeds.
+fn fail_with(codes: [Int]) {
+  Exec.register("flaky", Script { steps: [:sleep(20s)] })
+  for code in codes {
+    Exec.register_once("flaky", Script { steps: [:sleep(20s)], code })
+  }
+}
+
+test "a job that fails is started again at once, and the last start gives the exit code" {
+  (option, code, starts) = each<(Str, u8, Int)>(
+    ("", 11, 1),
+    ("--retry 0", 11, 1),
+    ("--retry 2", 13, 3),
+    ("--retry 3", 0, 4),
+    ("--retry 100", 0, 4),
+  )
+
+  fail_with([11, 12, 13])
+  expect timed("{option} flaky") == (code, starts * 20s)
+  expect start_numbers() == List.filled_by(starts, at => "{at + 1}")
+}
+
+test "a wrong number of retries is refused by name" {
+  expect lidwatch("--retry {each("101", "-1", "1.5", "1s", "many", "99999999999999999999")} maps")
+    == 125
+  expect Log.lines[0].contains("--retry") and Exec.calls.is_empty()
+}
+
+test "the report has a row for each retry, and a restart uses none" {
+  fail_with([11, 12, 13])
+  expect timed("--retry 1 --awake 10s=restart flaky") == (13, 50s)
+  expect printed().lines()[6..].map(row => what_happened(row)) == [
+    "started the job",
+    "the awake limit of 10s passed: restart",
+    "sent the job SIGTERM",
+    "the job was ended by SIGTERM",
+    "started the job",
+    "the job exited with code 12",
+    "the job failed: retry 1 of 1",
+    "started the job",
+    "the job exited with code 13",
+  ]
+}
+
+test "a retry doesn't renew the allowance, and a job that was stopped isn't retried" {
+  fail_with([11, 12, 13])
+  expect timed("--retry 5 --awake 30s flaky") == (124, 30s) and Exec.calls.size == 2
+}
+
+test "a job that couldn't be started isn't retried" {
+  Exec.register("notes", Script { runnable: false })
+  (program, code) = each<(Str, u8)>(("notes", 126), ("absent", 127))
+  expect lidwatch("--retry 2 {program}") == code
+  expect start_numbers() == ["1"] and not printed().contains("retry")
+}
+
+test "a job isn't retried beside a process that it left" {
+  fail_with([11])
+  code = lidwatch_and("--retry 2 flaky", [], 5s, () => {
+    Exec.orphans.push(Orphan { pid: 600, is_running: true, ignores_signals: true })
+  })
+
+  expect code == 126 and Exec.calls.size == 1
+}
+
+test "a signal ends the retries, even of a job that fails at once" {
+  Exec.register("flaky", Script { code: 3 })
+  Exec.register_once("flaky", Script { steps: [:sleep(20s)], code: 3 })
+  Signals.after(20s, :int)
+  expect timed("--retry 100 flaky") == (130, 20s) and Signals.exit_signal == :int
+  expect Exec.calls.size == 1
+}
+
 test "the job has its whole grace, even if the lid closes meanwhile" {
   expect timed("--awake 1m --grace 20s stubborn", [Incident { at: 65.5s, asleep: 9h }])
     == (124, 80s)

@@ -7,7 +7,7 @@ import unix
 import zone { Zone }
 import ./deadline { Deadline }
 import ./job { Job }
-import ./rules { Action, Rule }
+import ./rules { Action, Retries, Rule }
 import ./runner { Plan }
 import ./terms { Terms }
 
@@ -18,6 +18,7 @@ pub data Options {
   elapsed: List<Limit>,  // a limit on time awake and asleep together
   calendar: List<CalendarLimit>,  // a limit by the calendar, such as 06:00 or 2027-01-08T06:00
   after_sleep: List<SleepRule>,  // what to do after a sleep at least this long, such as 30m=restart
+  retry: Retries = 0,  // start a job that fails again, up to this many times in a run
   refresh_signal: RefreshSignal = :hup,  // the signal that refreshes the job
   grace: Length = 10s,  // the awake time that the job has to quit before it's killed
   report: cli.File?,  // keep the report in this file, and don't print it
@@ -31,6 +32,7 @@ pub Options is cli.Cli {
   elapsed as "--elapsed LENGTH[=ACTION]"
   calendar as "--calendar TIME[=ACTION]"
   after_sleep as "--after-sleep LENGTH=ACTION"
+  retry as "--retry N"
   refresh_signal as "--refresh-signal"
   grace as "--grace LENGTH"
   report as "--report FILE"
@@ -92,9 +94,11 @@ SleepRule is Shown, FromText {
 
 pub fn Options.plan(self, here: Zone) -> Plan {
   claim result.job.grace == @grace and result.refresh_signal == @refresh_signal.kind
+  claim result.retries == @retry
 
   Plan {
     job: Job { program: @program.text(), arguments: @arguments.texts(), grace: @grace },
+    retries: @retry,
     refresh_signal: @refresh_signal.kind,
     here,
     report_path: @report?.path(),

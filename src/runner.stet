@@ -12,12 +12,18 @@ import ./outcome { Outcome, StartFailure }
 import ./record { Record }
 import ./record_file
 import ./report { Report }
-import ./rules { Rule }
+import ./rules { Retries, Rule }
 import ./supervisor { Look, Supervisor }
 import ./survivors { Lookout, Traces }
 import ./terms { Terms }
 
-pub data Plan { job: Job, refresh_signal: unix.SignalKind, here: Zone, report_path: Path? }
+pub data Plan {
+  job: Job,
+  retries: Retries,
+  refresh_signal: unix.SignalKind,
+  here: Zone,
+  report_path: Path?,
+}
 
 // Where the record is kept, and what it holds besides the supervisor.
 pub data Recording { path: Path, terms: Terms, boot: Text }
@@ -39,11 +45,11 @@ pub type Runner {
 
 // The limits count from this call.
 pub fn Runner.new(plan: Plan, given_rules: [Rule], recording: Recording?) -> Runner {
-  claim before Supervisor.new(_, all_rules, grace) {
-    all_rules == given_rules and grace == plan.job.grace
+  claim before Supervisor.new(_, all_rules, grace, retries) {
+    all_rules == given_rules and grace == plan.job.grace and retries == plan.retries
   }
 
-  supervisor = Supervisor.new(clocks.read(), given_rules, plan.job.grace)
+  supervisor = Supervisor.new(clocks.read(), given_rules, plan.job.grace, plan.retries)
   Runner { plan, drafted: Mark.of(supervisor), supervisor, recording }
 }
 
