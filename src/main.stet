@@ -41,7 +41,7 @@ claim before job.Job.start {
 }
 
 claim before job.Job.start {
-  every supervisor.Supervisor.carry_on(run, _, _, _) returned _ { run.final_outcome() is none }
+  every supervisor.Supervisor.carry_on(run, _, _, _, _) returned _ { run.final_outcome() is none }
 }
 
 claim before job.Job.start {

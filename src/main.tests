@@ -1,6 +1,7 @@
 // These tests run the real main with a fake job and simulated time. The scripts in test/ use real
 // processes.
 import clock { FakeClock }
+import codec
 import exec { FakeExec, FakeStreams, Orphan, Script, Scripts }
 import io
 import sim
@@ -595,6 +596,64 @@ test "a signal after the job's end leaves the run unfinished, unless the job suc
   expect Signals.exit_signal == :term
   expect lidwatch("--resume run maps") == code
   expect Exec.calls.size == if code == 0 { 1 } else { 2 }
+}
+
+fn retry_rows() -> List<Text> {
+  printed().lines().filter(row => row.contains("the job failed")).map(row => what_happened(row))
+}
+
+test "the retries that were used count against the number given when a run is carried on" {
+  Exec.register("flaky", Script { steps: [:sleep(20s)], code: 3 })
+  cut_off("--retry 2 flaky", 50s)
+  if each(false, true) { boot() }
+  (option, more) = each<(Str, List<Text>)>(
+    ("", []),
+    ("--retry 1", []),
+    ("--retry 2", []),
+    ("--retry 4", ["the job failed: retry 3 of 4", "the job failed: retry 4 of 4"]),
+  )
+
+  expect timed("--resume run {option} flaky") == (3, (1 + more.size) * 20s)
+  expect start_numbers() == List.filled_by(4 + more.size, at => "{at + 1}")
+  expect retry_rows() == ["the job failed: retry 1 of 2", "the job failed: retry 2 of 2"] + more
+
+  // That finished the run.
+  expect timed("--resume run --retry 100 flaky") == (3, 0s)
+}
+
+test "carrying a run on without --retry gives none back" {
+  Exec.register("flaky", Script { steps: [:sleep(20s)], code: 3 })
+  cut_off("--retry 1 flaky", 30s)
+  cut_off("flaky", 10s)
+  expect timed("--resume run --retry 1 flaky") == (3, 20s)
+  expect retry_rows() == ["the job failed: retry 1 of 1"]
+}
+
+test "a retry whose start fails is used, and leaves the run to be carried on" {
+  Exec.register_once("flaky", Script { code: 3 })
+  expect lidwatch("--resume run --retry 1 flaky") == 127
+  expect start_numbers() == ["1", "2"]
+  Exec.register("flaky", Script { code: 4 })
+  expect lidwatch("--resume run --retry 1 flaky") == 4 and start_numbers() == ["1", "2", "2"]
+}
+
+// The last version without --retry saved this for `--awake 10s=restart maps`, after the restart.
+const record_before_retries = """
+  6c69647761746368207265636f72640a840e24417156d227da88de33dd69d68bff9eb6e123e683e608f2e08336035681
+  c090831c0032a39ea91a8096981a8096981e8016763a766406a104610ab815c74ae76a1a80969800c0cce31e0080dd39
+  766406831c0032a39ea900001e0080dd39766406e0a504af2ead429ea9c0abc0c7db001e0080dd3976640600c1700f82
+  42479beac1cce31a809698c070ef1a8096981e8016763a76640600c11ecdc019bc1a8096981e8016763a76640600c10b
+  a5c1e5d20f1a8096981e8016763a76640600c0c7db1a8096981e8016763a76640600e01a80969860c032a34666697273
+  740a832f279ea9ebd9a10242479beac1cce31a809698c070ef6061446d61707382a645a9fdea0101093d00492f686572
+  652f72756e92516cc9
+  """
+
+test "a record from before there were retries is carried on, and has used none" {
+  io.save("run", codec.from_hex(record_before_retries.replace("\n", "")) else panic("it's hex"))
+  boot()
+  Exec.register("maps", Script { code: 3 })
+  expect lidwatch("--resume run --retry 2 --awake 10s=restart maps") == 3
+  expect start_numbers() == ["3", "4", "5"]
 }
 
 test "of several that use one file at once, one runs the job" {

@@ -13,7 +13,7 @@ test "the job, the limits and the sleep rules are compared by meaning, and nothi
   (part, changed, difference) = each<(Str, Str, Difference?)>(
     ("--awake 90m --awake 1h=refresh", "--awake 60m=refresh --awake 1.5h=stop", none),
     ("06:00", "06:00:00=stop", none),
-    ("maps", "--grace 1m --refresh-signal usr1 --report log maps", none),
+    ("maps", "--grace 1m --retry 2 --refresh-signal usr1 --report log maps", none),
     ("maps", "./maps", :job),
     ("north", "south", :job),
     ("north", "north north", :job),

@@ -19,6 +19,7 @@ spec fn differ_only_in_dates(one: Supervisor, other: Supervisor) -> Bool {
     and has_same_uptimes(one.timeline.latest, other.timeline.latest)
     and (one.grace, one.job, one.verdict) == (other.grace, other.job, other.verdict)
     and (one.stop, one.own_end) == (other.stop, other.own_end)
+    and (one.retries_allowed, one.retries_used) == (other.retries_allowed, other.retries_used)
     and one.pending == other.pending
     and every rule in one.pending { rule.trigger is not :calendar(_) }
 }
@@ -94,8 +95,8 @@ pub fn calendar_moves_no_other_limit_while_off(
     rule => not corrected.passes_while_off(rule, moved, has_booted),
   )
 
-  as_it_was.carry_on(now, has_booted, as_it_was.grace)
-  corrected.carry_on(moved, has_booted, corrected.grace)
+  as_it_was.carry_on(now, has_booted, as_it_was.grace, as_it_was.retries_allowed)
+  corrected.carry_on(moved, has_booted, corrected.grace, corrected.retries_allowed)
 }
 
 // However long the time off, and whatever the clocks say after it, the job is stopped just when its
@@ -113,7 +114,7 @@ pub fn time_off_leaves_the_allowance_as_it_was(
   require (has_booted or now.follows(supervisor.timeline.latest)) and later.follows(now)
   claim result == (saved + later.awake_since(now) >= allowance)
 
-  supervisor.carry_on(now, has_booted, supervisor.grace)
+  supervisor.carry_on(now, has_booted, supervisor.grace, supervisor.retries_allowed)
   supervisor.decide(Look { now: later }) is :ask_to_quit
 }
 

@@ -33,12 +33,20 @@ spec fn Supervisor.passes_while_off(self, rule: Rule, now: Reading, has_booted: 
 }
 
 // Carries on a run that was cut off. The job is then to be started, unless a stop has come due,
-// which gives the run its final outcome. That start meets any refresh or restart.
-pub fn Supervisor.carry_on(edit self, now: Reading, has_booted: Bool, grace: Duration) {
+// which gives the run its final outcome. That start meets any refresh or restart, and uses no
+// retry.
+pub fn Supervisor.carry_on(
+  edit self,
+  now: Reading,
+  has_booted: Bool,
+  grace: Duration,
+  retries: Retries = 0,
+) {
   require @final_outcome() is none
   require has_booted or now.follows(@timeline.latest)
   claim @timeline.resumes(old @timeline, now, has_booted)
   claim @job is :running and @verdict is none and @own_end is none and @grace == grace
+  claim @retries_allowed == retries and @retries_used == old @retries_used
 
   // The limits that have passed leave together, and the others stay as they were set.
   spec before = old self
@@ -61,6 +69,7 @@ pub fn Supervisor.carry_on(edit self, now: Reading, has_booted: Bool, grace: Dur
   @verdict = none
   @job = :running
   @grace = grace
+  @retries_allowed = retries
   @timeline.resume(now, has_booted)
 
   passed = rules.take_due(edit @pending, Progress { start: @timeline.first, previous: now, now })

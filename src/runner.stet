@@ -73,6 +73,13 @@ pub fn Runner.resume(plan: Plan, take saved: Record, recording: Recording) -> Ru
     }
   }
 
+  // The retries that were used count against the number that's given this time.
+  claim if succeeds {
+    result.supervisor.retries_used == (old saved).supervisor.retries_used
+  }
+
+  claim before Supervisor.carry_on(_, _, _, _, retries) { retries == plan.retries }
+
   var supervisor = take saved.supervisor
   if supervisor.final_outcome() is some(ending) {
     return Runner {
@@ -91,7 +98,7 @@ pub fn Runner.resume(plan: Plan, take saved: Record, recording: Recording) -> Ru
 
   now = clocks.read()
   has_booted = not (is_same_boot and now.follows(supervisor.timeline.latest))
-  supervisor.carry_on(now, has_booted, plan.job.grace)
+  supervisor.carry_on(now, has_booted, plan.job.grace, plan.retries)
   var foregone = supervisor.final_outcome(), traces = Traces { file }
   if not left.is_empty() {
     supervisor.note(:survived(left))
