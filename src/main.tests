@@ -789,6 +789,10 @@ fn take_up(story: Story, from: Int) -> List<Incident> {
   incidents
 }
 
+fn retry_option(retries: Int) -> Text {
+  if retries == 0 { "" } else { "--retry {retries}" }
+}
+
 // A test can't kill lidwatch, so it ends that by a signal, and then puts the record back.
 fn play_until_the_cut(arguments: Str, story: Story, turn: model.Turn) {
   sim.set_max_delay(0ms)
@@ -798,7 +802,7 @@ fn play_until_the_cut(arguments: Str, story: Story, turn: model.Turn) {
   // The fake doesn't wake a wait that began before its signal was scheduled.
   Signals.after(lasts + 1ms, :term)
   _ = tasks.all(
-    () => lidwatch(arguments),
+    () => lidwatch("{retry_option(turn.retries)} {arguments}"),
     () => {
       _ = tasks.race(() => play(incidents), () => tasks.sleep(lasts))
       left = io.read("run") catch e { panic("{e}") }
@@ -827,8 +831,10 @@ fn expect_to_agree_with_the_model(take story: Story, cuts: [Cut] = []) {
   resume = if cuts.is_empty() { "" } else { "--resume run" }
   arguments = "{resume} {story.rules.map(rule => rule.argument()).join(" ")} --grace 3s job"
   for turn in expected.turns { play_until_the_cut(arguments, story, turn) }
-  expect timed(arguments, take_up(story, expected.last_from))
-    == (expected.ending.code, (expected.awake - expected.last_from) * 1ms)
+  expect timed(
+    "{retry_option(expected.last_retries)} {arguments}",
+    take_up(story, expected.last_from),
+  ) == (expected.ending.code, (expected.awake - expected.last_from) * 1ms)
   expect start_numbers() == List.filled_by(expected.starts, at => "{at + 1}")
   expect Exec.calls.size == expected.starts
 
@@ -876,6 +882,18 @@ test "a long run that's cut off and carried on agrees with the model" (
   expect_to_agree_with_the_model(Story { rules: [rule], seconds }, cuts)
 }
 
+// Here every copy fails, so that the retries can run out and the cuts can come between them.
+test "a failing run that's cut off and carried on agrees with the model" (
+  rule: GivenRule,
+  seconds: List<Second>,
+  retries: model.FewRetries,
+  lasts: model.Soon,
+  cuts: Cuts,
+) {
+  copies = List.filled(12, Behavior { work: :fails_after(lasts), is_stubborn: false })
+  expect_to_agree_with_the_model(Story { rules: [rule], seconds, copies, retries }, cuts)
+}
+
 test "every way to meet a job on waking agrees with the model" {
   work = each<Work>(:succeeds_after(1), :fails_after(1), :succeeds_after(3), :endless)
   first = Behavior { work, is_stubborn: each(false, true) }
@@ -884,5 +902,12 @@ test "every way to meet a job on waking agrees with the model" {
     .map(strength => GivenRule { kind: :after_sleep, seconds: 5, strength })
   interrupts = each<Interrupts>([], [Interrupt { second: 1, request: :ctrl_c }])
   copies: List<Behavior> = [first, Behavior { work: :succeeds_after(0), is_stubborn: false }]
-  expect_to_agree_with_the_model(Story { rules, seconds: [:quiet, :sleep(5)], copies, interrupts })
+  retries = each(0, 1)
+  expect_to_agree_with_the_model(Story {
+    rules,
+    seconds: [:quiet, :sleep(5)],
+    copies,
+    interrupts,
+    retries,
+  })
 }

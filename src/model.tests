@@ -68,12 +68,15 @@ pub table Request | signal: unix.SignalKind | code: u8 {
 pub data Interrupt { second: Soon, request: Request }
 pub type Interrupts = List<Interrupt> where it.size <= 2
 
+pub type FewRetries = Int where 0 <= it <= 3
+
 // Any copies of the job after those in `copies` are tireless.
 pub data Story {
   rules: List<GivenRule>,
   seconds: List<Second>,
   copies: List<Behavior> = [],
   interrupts: Interrupts = [],
+  retries: FewRetries = 0,
 }
 
 pub fn Story.arrivals(self) -> List<(Int, Request)> {
@@ -90,11 +93,12 @@ pub data Ending { code: u8, words: Text }
 
 // `lines` is the report's last column, without the lengths of the awake stretches and times off.
 // After the `turns` that are cut off, the last lidwatch takes up the run at the awake time
-// `last_from`.
+// `last_from`, and allows `last_retries`.
 pub data Expected {
   ending: Ending,
   turns: List<Turn>,
   last_from: Int,
+  last_retries: Int,
   awake: Int,
   starts: Int,
   signals: List<unix.SignalKind>,
@@ -104,6 +108,8 @@ pub data Expected {
 type Run {
   story: Story,
   pending: List<GivenRule>,
+  retries_allowed: Int,
+  retries_used: Int = 0,
   awake: Int = 0,
   elapsed: Int = 0,
   calendar: Int = 0,
@@ -215,7 +221,11 @@ fn Run.look(edit self) -> Ending? {
   ended_by_itself = has_ended and @asked_at is none and request is none
 
   var strength = due.map(rule => Int(rule.strength)).max() else 0
-  if ended_by_itself and (@job_ending.code == 0 or not due.any(rule => rule.strength == 2)) {
+  could_retry = ended_by_itself and @job_ending.code != 0 and @retries_used < @retries_allowed
+  is_retried = could_retry and strength < 2
+  if could_retry {
+    strength = max(strength, 2)
+  } else if ended_by_itself and (@job_ending.code == 0 or not due.any(rule => rule.strength == 2)) {
     strength = 0
   }
 
@@ -238,6 +248,11 @@ fn Run.look(edit self) -> Ending? {
       return if ended_by_itself { @job_ending } else { @stopping }
     }
 
+    if is_retried {
+      @retries_used += 1
+      @lines.push("the job failed: retry {@retries_used} of {@retries_allowed}")
+    }
+
     @start_job()
   } else if @asked_at is some(asked) {
     if @awake == asked + 3000 { @send(:kill) }
@@ -254,10 +269,11 @@ fn Run.look(edit self) -> Ending? {
 
 // The power fails a third of a second after a whole one, `later` seconds into a lidwatch's work, if
 // that lasts so long. The next one starts once `meanwhile` has happened, and 5s awake have gone by.
-pub data Cut { later: Soon, meanwhile: Second, boots: Bool }
+// It's given its own number of `retries`.
+pub data Cut { later: Soon, meanwhile: Second, boots: Bool, retries: FewRetries }
 
 // One lidwatch takes up the run at the awake time `from`, and its power fails at `to`.
-pub data Turn { from: Int, to: Int, cut: Cut }
+pub data Turn { from: Int, to: Int, retries: Int, cut: Cut }
 
 // Returns the run as it was last saved, if the power fails at that time.
 fn Run.until(take self, time: Int) -> Run {
@@ -291,6 +307,7 @@ fn Run.carry_on(edit self, turn: Turn) {
   }
 
   @stopping = none
+  @retries_allowed = turn.cut.retries
   due = @take_due(slept: 0)
   @note_due(due, due.map(rule => Int(rule.strength)).max() else 0)
   if @finished is none { @start_job() }
@@ -298,11 +315,22 @@ fn Run.carry_on(edit self, turn: Turn) {
 
 // The story has to have a limit that stops the job.
 pub fn Story.expected(self, cuts: [Cut] = []) -> Expected {
-  var run = Run { story: self, pending: @rules.sorted_by(rule => Int(rule.kind)) }
+  var run = Run {
+    story: self,
+    pending: @rules.sorted_by(rule => Int(rule.kind)),
+    retries_allowed: @retries,
+  }
+
   var turns = List<Turn>()
   run.start_job()
   for cut in cuts {
-    turn = Turn { from: run.awake, to: (run.awake / 1000 + 1 + cut.later) * 1000 + 333, cut }
+    turn = Turn {
+      from: run.awake,
+      to: (run.awake / 1000 + 1 + cut.later) * 1000 + 333,
+      retries: run.retries_allowed,
+      cut,
+    }
+
     turns.push(turn)
     if run.finished is none { run = run.until(turn.to) }
     if run.finished is none { run.carry_on(turn) }
@@ -316,6 +344,7 @@ pub fn Story.expected(self, cuts: [Cut] = []) -> Expected {
         ending: reached,
         turns,
         last_from,
+        last_retries: run.retries_allowed,
         awake: run.awake,
         starts: run.starts,
         signals: run.signals,
