@@ -118,6 +118,28 @@ pub fn time_off_leaves_the_allowance_as_it_was(
   supervisor.decide(Look { now: later }) is :ask_to_quit
 }
 
+// Whatever the job and the laptop do, a run with no rule to restart it is started again no more
+// often than it had retries left. This counts the orders, and doesn't trust the run's own count.
+pub fn no_job_is_retried_too_often(take supervisor: Supervisor, looks: [Look]) -> Int {
+  require supervisor.job is :running and supervisor.pending.all(rule => rule.action is not :restart)
+  claim result <= max((old supervisor).retries_allowed - (old supervisor).retries_used, 0)
+
+  var starts = 0
+  for look in looks {
+    invariant supervisor.job is :running or supervisor.verdict is not none
+    invariant supervisor.pending.all(rule => rule.action is not :restart)
+    invariant supervisor.retries_allowed == (old supervisor).retries_allowed
+    invariant supervisor.retries_used == (old supervisor).retries_used + starts
+    invariant starts == 0 or supervisor.retries_used <= supervisor.retries_allowed
+
+    if look.now.follows(supervisor.timeline.latest) and supervisor.decide(look) is :start_again {
+      starts += 1
+    }
+  }
+
+  starts
+}
+
 // No later look can reopen a finished run, so no later save can either.
 pub fn a_finished_run_stays_finished(take supervisor: Supervisor, look: Look) -> Bool {
   require look.now.follows(supervisor.timeline.latest) and supervisor.final_outcome() is not none

@@ -325,9 +325,10 @@ fn Runner.note_failed_saves(edit self) {
   for (kept, cause) in Drafts.take_failures() { @supervisor.note(:not_saved(kept, cause)) }
 }
 
-// Whether `later` has the same stretches and gaps as `earlier`, and all of its events.
+// Whether `later` has the same stretches, gaps and retries as `earlier`, and all of its events.
 spec fn keeps_the_record(later: Supervisor, earlier: Supervisor) -> Bool {
   later.timeline.spans == earlier.timeline.spans
+    and later.retries_used == earlier.retries_used
     and later.journal.size >= earlier.journal.size
     and later.journal[..earlier.journal.size] == earlier.journal
 }

@@ -44,6 +44,11 @@ pub type Supervisor {
   claim @verdict is none | some(:stopped(_) | :interrupted(_))
   claim journal.fits(@journal, @timeline.spans)
 
+  // A retry is never given back, and never given beyond the number that's allowed.
+  claim every method {
+    @retries_used == old @retries_used or old @retries_used < @retries_used <= @retries_allowed
+  }
+
 pub Supervisor is Bytes
 
 pub fn Supervisor.new(
