@@ -239,6 +239,14 @@ test "a signal ends the retries, even of a job that fails at once" {
   expect Exec.calls.size == 1
 }
 
+test "a signal that the wait missed as the job failed still prevents the retry" {
+  Exec.register("flaky", Script { code: 3 })
+  Signals.received.answer_next(:quiet)
+  Signals.received.answer_next(:ok(:term))
+  expect timed("--retry 100 flaky") == (143, 0s)
+  expect Exec.calls.size == 1 and not printed().contains("retry")
+}
+
 test "the job has its whole grace, even if the lid closes meanwhile" {
   expect timed("--awake 1m --grace 20s stubborn", [Incident { at: 65.5s, asleep: 9h }])
     == (124, 80s)

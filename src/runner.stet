@@ -175,7 +175,14 @@ fn Runner.follow(edit self, child: exec.Child, signals: sockets.SignalQueue) -> 
   claim never uses Log
 
   // It waits for as long as the supervisor said, and then tells it just what was seen.
-  claim before sockets.SignalQueue.next(_, wait) { last Supervisor.patience returned wait }
+  claim before sockets.SignalQueue.next(_, wait) {
+    wait == 0s or last Supervisor.patience returned wait
+  }
+
+  claim before Supervisor.decide {
+    after Supervisor.patience returned chosen { sockets.SignalQueue.next(wait: chosen) called }
+  }
+
   claim before Supervisor.decide(_, look) {
     (last clocks.read returned now and look.now == now)
       and (last job.wait_for_end returned ended and look.ended == ended)
@@ -223,8 +230,12 @@ fn Runner.follow(edit self, child: exec.Child, signals: sockets.SignalQueue) -> 
 
     // Starting the job or making the drafts may have taken a while since the last look.
     patience = @supervisor.patience(clocks.read())
-    (ended, received) =
+    var (ended, received) =
       tasks.race(() => job.wait_for_end(child), () => signals.next(wait: patience))
+
+    // On a busy laptop the job's end can overtake a signal that came first. A shutdown signals
+    // both, and shouldn't use up a retry.
+    if ended is not none and received is none { received = signals.next(wait: 0s) }
     interrupt = if received is some(:tstp) { none } else { received }
 
     // The clocks are read after the wait, so that the order takes in any sleep during it.
