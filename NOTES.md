@@ -7,6 +7,8 @@ These are about `--retry`, and were decided without the owner.
   5 and 6 require. The exit code is the job's own and not 124, as it is without `--retry`.
 - **Is a retry used up if the job then can't be started?** Yes. The run ends with 126 or 127 and is
   unfinished, so carrying it on makes the start that the retry paid for.
+- **What if a shutdown kills the job before it signals lidwatch?** That's a failure like any other,
+  and uses a retry, since a retry comes at once. The signal then stops the new start.
 
 ## Rules that must always hold
 1. Sleep never uses up my awake-time allowance, nor the time that my job, or any process that it
@@ -71,8 +73,6 @@ These are about `--retry`, and were decided without the owner.
 - A job that lidwatch asked to quit hasn't failed, however it ends. One that dies of a refresh has.
 - If the job fails just as a restart comes due, that's a restart, and uses no retry. A refresh that
   comes due just as the job is retried isn't sent, and is marked "outranked".
-- The job isn't retried once lidwatch has received a signal. But if a shutdown kills the job before
-  it signals lidwatch, that's a failure like any other, and uses a retry.
 - A retry's row keeps the N that was given at the time. A larger N doesn't reopen a finished run.
 
 ### With `--resume`

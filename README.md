@@ -37,14 +37,26 @@ strongest action is taken. From weakest to strongest:
 
 The job's output passes through. Its input is empty, since a restart couldn't replay it, so write
 `sh -c './make-maps < fields'` to give it some. It finds in `LIDWATCH_START` which start of the run
-this is, from 1 and counting restarts, so that it can pick up its own work.
+this is, from 1 and counting restarts and retries, so that it can pick up its own work.
 
 **A paused lidwatch holds the job to no limit.** It ignores Ctrl-Z, but SIGSTOP pauses it, and so
 does being in a background pipeline where another program reads the terminal. The job runs on.
 
 The exit code is the job's own, or 128 plus the signal that ended it. Otherwise it's 124 if a limit
 or a rule stopped the job, 125 if lidwatch itself failed or was given a wrong option, 126 if the job
-couldn't be run or safely restarted, and 127 if it wasn't found.
+couldn't be run or safely started again, and 127 if it wasn't found.
+
+## Retrying a job that fails
+
+    out/lidwatch --retry 3 --awake 4h ./make-maps north
+
+With `--retry N`, a job that exits with a code other than 0, or dies of a signal, is started again
+at once, up to N times in a run. N is from 0 to 100, and is 0 by default. With no retries left, the
+run ends with the last start's code. The limits go on counting, and the report has a row for each
+retry, such as "the job failed: retry 1 of 3".
+
+A job that couldn't be started isn't retried, nor is one that fails once a stop has come due or
+lidwatch has received a signal. A restart that a limit or a sleep rule calls for uses no retry.
 
 ## Carrying a run on
 
@@ -63,9 +75,15 @@ event and each awake minute, and at the end. A power cut loses only what came af
 | isn't a whole record, is in use, or is the report's file | Lidwatch exits with 125, and changes nothing. |
 | has another job, or other arguments, limits or sleep rules | The same. Other options may differ. |
 
-A run is finished once the job has ended by itself and isn't to be restarted, or a stop has come
-due. A job that couldn't be started leaves it unfinished. So does a signal to lidwatch, as at
-shutdown, unless the job had already succeeded or a stop had come due.
+A run is finished once the job has ended by itself and isn't to be restarted or retried, or a stop
+has come due. A job that couldn't be started leaves it unfinished. So does a signal to lidwatch, as
+at shutdown, unless the job had already succeeded or a stop had come due.
+
+**A job that catches SIGTERM shouldn't exit with 0 unless its work is done.** At a shutdown it may
+get that signal before lidwatch has asked it to quit, and its success would then finish the run.
+
+Carrying a run on uses no retry. FILE keeps how many have been used, and those count against
+whatever `--retry` is given this time. A record from before there was a `--retry` has used none.
 
 The time off, from the last save until the run is carried on, is never awake time and triggers no
 sleep rule. It counts as elapsed time if the laptop hasn't booted in between. **After a boot it
@@ -128,8 +146,11 @@ For any readings of the clocks, it's proved of lidwatch's decisions that:
 - The wait that's chosen ends a second after the last look at the clocks, or at the nearest limit or
   the end of the grace if that's sooner.
 - A job that ended before it was asked to quit keeps its own exit code, unless it's restarted or
-  lidwatch has received a signal. Any other run ends by the last such signal or, if there was none,
-  names the rule that stopped it.
+  retried, or lidwatch has received a signal. Any other run ends by the last such signal or, if
+  there was none, names the rule that stopped it.
+- A job is retried just when it has failed by itself, fewer retries have been used than are allowed,
+  and no restart, stop or signal has come. That uses one retry, and nothing else does. None is ever
+  given back, even when a run is carried on from its record.
 - Each instant of the run is in exactly one awake stretch, gap or time off, and each sleep that's
   seen adds one gap of exactly its length.
 - Carrying a run on leaves its awake time just as it was saved, and adds the time off to its elapsed
@@ -140,6 +161,8 @@ For any readings of the clocks, it's proved of lidwatch's decisions that:
 It's proved of the code around those decisions that:
 
 - Each limit or rule on the parsed command line becomes one rule, with its own clock and action.
+  The retries that are allowed are those on the parsed command line, in a new run or one that's
+  carried on.
 - Each decision is given the clocks as they were read after the wait, and the job's end or the
   signal that the wait returned. Lidwatch tries to send each signal that's decided on, just once,
   and sends no other itself but a SIGCONT when the job is asked to quit.
@@ -152,7 +175,8 @@ It's proved of the code around those decisions that:
 - The exit code for each outcome is the one given above.
 - The report's table has one row for each stretch, gap, time off and recorded event, with each
   event under the stretch in which it was noticed. Each rule that came due is recorded once, and is
-  marked "(outranked)" exactly when a stronger action was taken or under way.
+  marked "(outranked)" exactly when a stronger action was taken or under way, where a retry ranks
+  as a restart. Each retry is recorded once, just after the job's end.
 
 ## What's only tested
 
@@ -167,16 +191,18 @@ It's proved of the code around those decisions that:
   job's saved process group and survivors. If the runtime's tracker was killed too, that misses a
   process that left the group, and a job that started after the last save.
 - **Saving the record:** when it's saved, that a power cut leaves it whole, and that a damaged one
-  is refused. So are noticing a boot, what a signal after the job's end leaves, and the number in
-  `LIDWATCH_START`.
+  is refused. So are reading an earlier version's record, noticing a boot, what a signal after the
+  job's end leaves, and the number in `LIDWATCH_START`.
+- That a job that couldn't be started isn't retried, and that a signal that came before the job's
+  end is seen in time to prevent a retry.
 - Reading the clocks, parsing the options, and working out a calendar limit's moment.
 - The rest of the report's wording, its times and totals, and printing and saving it.
 - Ending by the signal that was received, and the exit code 125.
 
 The tests compare whole simulated runs with a model, down to the events in the report. Their jobs
-succeed, fail, quit at once or refuse to, and some runs are interrupted, or cut off and carried on.
-The scripts run the built program on real processes, with the kernel's clock readings shifted as a
-sleep would shift them, or with its system calls slowed or refused. None really suspends or boots a
-machine.
+succeed, fail, quit at once or refuse to, and some runs are retried, interrupted, or cut off and
+carried on. The scripts run the built program on real processes, with the kernel's clock readings
+shifted as a sleep would shift them, or with its system calls slowed or refused. None really
+suspends or boots a machine.
 
 That the running clock and the uptime never go back is checked at run time, against the last look.
