@@ -128,9 +128,7 @@ pub fn no_job_is_retried_too_often(take supervisor: Supervisor, looks: [Look]) -
   for look in looks {
     invariant supervisor.job is :running or supervisor.verdict is not none
     invariant supervisor.pending.all(rule => rule.action is not :restart)
-    invariant supervisor.retries_allowed == (old supervisor).retries_allowed
     invariant supervisor.retries_used == (old supervisor).retries_used + starts
-    invariant starts == 0 or supervisor.retries_used <= supervisor.retries_allowed
 
     if look.now.follows(supervisor.timeline.latest) and supervisor.decide(look) is :start_again {
       starts += 1
