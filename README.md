@@ -149,8 +149,8 @@ For any readings of the clocks, it's proved of lidwatch's decisions that:
   retried, or lidwatch has received a signal. Any other run ends by the last such signal or, if
   there was none, names the rule that stopped it.
 - A job is retried just when it has failed by itself, fewer retries have been used than are allowed,
-  and no restart, stop or signal has come. That uses one retry, and nothing else does. None is ever
-  given back, even when a run is carried on from its record.
+  and no restart, stop or signal came with its end. That uses one retry, and nothing else does. None
+  is ever given back, even when a run is carried on from its record.
 - Each instant of the run is in exactly one awake stretch, gap or time off, and each sleep that's
   seen adds one gap of exactly its length.
 - Carrying a run on leaves its awake time just as it was saved, and adds the time off to its elapsed

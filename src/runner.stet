@@ -193,6 +193,11 @@ fn Runner.follow(edit self, child: exec.Child, signals: sockets.SignalQueue) -> 
       and look.interrupt == if received is some(:tstp) { none } else { received }
   }
 
+  // Looking for a signal again never loses one that was found.
+  claim before sockets.SignalQueue.next {
+    after sockets.SignalQueue.next returned some(_) { Supervisor.decide called }
+  }
+
   // The reading is never one from before the wait.
   claim before Supervisor.decide {
     after job.wait_for_end returned _ { clocks.read called }
