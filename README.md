@@ -135,6 +135,8 @@ one. A sleep or a correction of under 0.1s isn't listed, and triggers no sleep r
 
 ## What's proved
 
+Here a job has "ended" only once its last process has gone, helpers included.
+
 For any readings of the clocks, it's proved of lidwatch's decisions that:
 
 - Sleep uses up neither an awake-time allowance nor the grace before lidwatch sends SIGKILL.
@@ -143,35 +145,36 @@ For any readings of the clocks, it's proved of lidwatch's decisions that:
   of 0.1s or more are told apart, and measured exactly.
 - A running job gets the strongest action that's due, and no other. A limit stays in force until it
   passes, and passes only once.
-- The wait that's chosen ends a second after the last look at the clocks, or at the nearest limit or
-  the end of the grace if that's sooner.
-- A job that ended before it was asked to quit keeps its own exit code, unless it's restarted or
-  retried, or lidwatch has received a signal. Any other run ends by the last such signal or, if
-  there was none, names the rule that stopped it.
-- A job is retried just when it has failed by itself, fewer retries have been used than are allowed,
-  and no restart, stop or signal came with its end. That uses one retry, and nothing else does. None
-  is ever given back, even when a run is carried on from its record.
+- Lidwatch plans to read the clocks again a second after it last did, or at the nearest limit or the
+  end of the grace if that's sooner.
+- A job that ended before it was asked to quit keeps its own exit code, unless it's to be restarted
+  or retried, or lidwatch has received a signal. If a job was stopped, the result names the last
+  signal that lidwatch saw before it ended or, if there was none, the rule that stopped it.
+- A retry is granted exactly when the job has failed by itself, a retry is left, and no restart,
+  stop or signal came with its end. Nothing else uses one up.
+- Carrying a run on gives back no retry that was saved as used. A power cut does give back those
+  that were used since the last save.
 - Each instant of the run is in exactly one awake stretch, gap or time off, and each sleep that's
   seen adds one gap of exactly its length.
 - Carrying a run on leaves its awake time just as it was saved, and adds the time off to its elapsed
-  time, or nothing after a boot. Just the limits that have passed by then come due, and no sleep
-  rule does. What the calendar says then changes nothing in a run that has no calendar limit.
-- A stop that has come due finishes the run, and no later look at the clocks reopens a finished run.
+  time, or nothing after a boot. The limits that have passed by then come due, and no other limit or
+  sleep rule does. The date makes no difference unless the run has a calendar limit.
+- A stop that has come due finishes the run, whatever the clocks say later.
 
 It's proved of the code around those decisions that:
 
-- Each limit or rule on the parsed command line becomes one rule, with its own clock and action.
-  The retries that are allowed are those on the parsed command line, in a new run or one that's
-  carried on.
+- Once the options are parsed, each limit and sleep rule keeps its own clock and action, and
+  `--retry` its number. Handing them to the run is only tested.
 - Each decision is given the clocks as they were read after the wait, and the job's end or the
   signal that the wait returned. Lidwatch tries to send each signal that's decided on, just once,
   and sends no other itself but a SIGCONT when the job is asked to quit.
-- The job is only started again once the last copy is reported to have ended and a search has then
-  found none of its processes, and never after a stop.
+- The job is only restarted or retried once its last copy is reported to have ended and a search has
+  then found none of its processes, and never after a stop. If the search finds one, or fails, the
+  run ends there, even if a retry was granted.
 - A record reads back just as it was written. The job is never started if the record that was read
   is finished, or if a stop came due in the time off. Once FILE has been found unfit, nothing is
   saved.
-- The loop that follows the job touches no file and prints nothing.
+- The loop that enforces the limits touches no file and prints nothing.
 - The exit code for each outcome is the one given above.
 - The report's table has one row for each stretch, gap, time off and recorded event, with each
   event under the stretch in which it was noticed. Each rule that came due is recorded once, and is
@@ -183,7 +186,8 @@ It's proved of the code around those decisions that:
 - **The processes that a job leaves behind.** Stet's runtime finds them, times their grace, kills
   them, and reports the job's end once they've gone, so the proofs stop there. test/leftovers.sh
   checks that neither sleep nor the calendar uses up that grace, and test/survivors.sh that the
-  search finds one that the runtime gave up on or lost track of.
+  search finds one that the runtime gave up on or lost track of. The search can also take another
+  program's process for the job's, and so refuse a restart or a retry (see REVIEWS.md).
 - **Waking on time.** The proof is about the wait that's asked for. test/slow_disk.sh checks that
   the thread that saves the report doesn't hold up the loop.
 - **That one FILE never has two copies running.** A lock on FILE keeps out a second lidwatch, and
@@ -197,7 +201,8 @@ It's proved of the code around those decisions that:
   end is seen in time to prevent a retry.
 - Reading the clocks, parsing the options, and working out a calendar limit's moment.
 - The rest of the report's wording, its times and totals, and printing and saving it.
-- Ending by the signal that was received, and the exit code 125.
+- Ending by the signal that was received, the exit code 125, and whether a job that couldn't be
+  started was missing (127) or not (126).
 
 The tests compare whole simulated runs with a model, down to the events in the report. Their jobs
 succeed, fail, quit at once or refuse to, and some runs are retried, interrupted, or cut off and
