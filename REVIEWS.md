@@ -73,3 +73,116 @@ README.md or NOTES.md allows each of these, but they could hurt. Each was seen.
 
 Sleeps and dates were simulated by test/shift_clocks.c, and power cuts by copying the record or
 killing lidwatch. No real suspend, boot or power cut was tried.
+
+## 2027-01-07, second review, at ede7e8f
+
+Three more bugs, all seen in the built program. The code hasn't changed since the review above, and
+what that found isn't repeated.
+
+### 1. A refresh kills a job that's given its input as README.md advises
+
+README.md says to "write `sh -c './make-maps < fields'`". Here make-maps handles SIGHUP:
+
+    #!/usr/bin/env python3
+    import signal, time
+    signal.signal(signal.SIGHUP, lambda *_: print("refreshed"))
+    time.sleep(2)
+    print("done")
+
+    lidwatch --resume run --awake 1s=refresh sh -c './make-maps < fields'
+
+**Right answer:** "refreshed", "done" and exit code 0, as with plain `./make-maps`, or with `exec`
+before it. README.md says only that the job has to handle the signal, and this one does.
+
+**What it did:** it printed nothing, and exited after 1s with 129, "the job was ended by SIGHUP".
+The run was finished for good, so the same command gave 129 again without a start. dash and bash
+both do this, and `--after-sleep 1h=refresh` kills the job at the first such sleep. NOTES.md does
+say that a refresh goes to the first process alone, but README.md doesn't, and leads the user here.
+
+### 2. A run that's carried on at once starts beside its last copy
+
+Only lidwatch is killed, and not its tracker. This is maps.py:
+
+    import os, subprocess
+    if os.environ["LIDWATCH_START"] == "1":
+        held = b"x" * (2 << 30)
+        subprocess.run("while :; do echo old copy; sleep 0.01; done", shell=True)
+
+    set -- --resume run sh -c 'echo start $LIDWATCH_START; timeout 1h python3 maps.py; exit'
+    lidwatch "$@" & sleep 4; kill -KILL $!; wait; lidwatch "$@"
+
+**Right answer:** no "old copy" after "start 2", as without `timeout`, which makes a process group
+of its own. Rules 6 and 8 forbid two copies, and NOTES.md says "If lidwatch is killed, they're all
+killed at once." README.md admits to missing such a process only if the tracker was killed too.
+
+**What it did:** the old copy printed 6 to 8 more lines after "start 2", 5 times of 5, and the exit
+code was 0. In a like job that takes a lock with `flock -n`, the new copy found it still held. The
+overlap is about 0.1s, so it takes a script or a service that starts lidwatch again at once.
+
+### 3. A run is carried on beside a known survivor whose main thread has ended
+
+This is rare, since it also takes a killed tracker or the like. This is helper.c:
+
+    #include <pthread.h>
+    #include <unistd.h>
+    void *work(void *_) { sleep(15); return 0; }
+    int main() { pthread_t t; pthread_create(&t, 0, work, 0); pthread_exit(0); }
+
+    set -- --resume run --retry 1 sh -c 'echo start $LIDWATCH_START
+      [ $LIDWATCH_START = 2 ] && exit; ./helper & sleep 1; kill -KILL $PPID; wait'
+    lidwatch "$@"; lidwatch "$@"
+
+**Right answer:** 126 both times, as with `sleep 15` for the helper. It's in the job's group, and
+the first report names it as left running. NOTES.md says that the job then isn't started.
+
+**What it did:** 126, and then "start 2" and exit code 0, while the helper's thread still ran.
+
+### For the owner to decide
+
+README.md or NOTES.md allows each of these, or says nothing, but they could hurt. Each was seen.
+
+- **A run can succeed with no work done,** and with `--resume` that's final.
+  - A job that detaches is ended at once. `lidwatch setsid sh -c 'sleep 1; echo done'` printed
+    nothing and gave 0.
+  - Input is dropped without a word. `lidwatch sort < fields > sorted` gave an empty file and 0.
+  - The folder isn't compared. After `--resume ../run ./make-maps` in north/, the same command in
+    south/ gave north's 0, and never ran south's program.
+- **A date that's behind at the start finishes the run.** With the date ten days behind, as after a
+  flat battery, `--calendar 06:00` was fixed in the past. Setting the date right stopped the job
+  after 1s, for good.
+- **A battery that dies in a sleep hides that sleep.** Under `--elapsed 8h --after-sleep 1h=stop`, a
+  run that was carried on three days later, after a boot, started its job.
+- **A refresh can come before a new start is ready for it.** `--awake 1s=restart --awake
+  1.01s=refresh` killed the make-maps above, with 129, for good.
+- **A password goes to the shell.** A job that asks for one is paused until a limit stops it, and
+  what was typed is then run as a command. A job that only changes the terminal's modes, as with
+  `stty`, is paused too, which NOTES.md doesn't mention. Neither pause is in the report.
+- **Ctrl-Z on `lidwatch … | cat > out` pauses only the reader.** No prompt came back, and the job
+  used up its awake allowance on a full pipe. The reverse also happens: lidwatch was paused in a
+  background pipeline, and its job worked for 3s under `--awake 1s`, and gave 0.
+- **SIGUSR1, SIGUSR2, SIGALRM or SIGPWR kills lidwatch and the job,** with no grace and no report.
+  With `--refresh-signal usr1`, a user might well send that one to lidwatch.
+- **If the tracker is killed, the job's helpers run on with no limit.** Lidwatch names them and
+  exits. If it's killed too, a helper under `timeout` ran to its end beside the next start.
+- **Putting a copy of FILE in its place during a run,** as a sync tool might, fails the last save.
+  The job succeeded, the exit code was 125, and the next command did the work again.
+- **A stranger with the job's old process ID blocks the run,** with 126, after lidwatch was killed.
+- **A slow start holds up the limits, and one that fails isn't in the report's times.** With the
+  job's `execve` taking 6s, `--awake 1s` acted at 6s. At 40s the result was 126, "it's busy", with
+  "0:00:00.0 elapsed". A first save of 3s is left out in the same way if the program is missing.
+
+### What else was tried, and was right
+
+- 800 kills of lidwatch at random moments, each carried on at once, with a small job that holds a
+  lock: no overlap.
+- Restarts of 3,000 helpers in their own sessions, a chain 300 deep, and a helper that keeps
+  forking. A helper whose main thread has ended, a first process that changes its group, `kill 0`.
+- A job dying of each signal that can kill it. Blocked signals, and several during a grace of 80s.
+  Graces of up to 1,000 years, and a calendar limit in 9999.
+- Saves that take 35s, a sleep during the first save, and a report that outgrows `ulimit -f`. One
+  CPU, 32 descriptors, little address space or stack, and lidwatch's own file replaced in mid-run.
+- FILE through `.`, `..` and links, and with odd bytes. `--report /dev/stdout` onto a log. Odd PATHs
+  and forms of TZ, and a working folder that's gone. Two idle minutes took 0.06s of CPU.
+
+Sleeps, dates and boots were simulated by test/shift_clocks.c, and slow calls by strace. No real
+suspend, boot or power cut was tried, nor a job that runs as another user.
