@@ -1,14 +1,7 @@
 # Notes
 
 ## Open questions
-These are about `--retry`, and were decided without the owner.
-
-- **What if the job fails just as a stop comes due, with retries left?** It isn't retried, as rules
-  5 and 6 require. The exit code is the job's own and not 124, as it is without `--retry`.
-- **Is a retry used up if the job then can't be started?** Yes. The run ends with 126 or 127 and is
-  unfinished, so carrying it on makes the start that the retry paid for.
-- **What if a shutdown kills the job before it signals lidwatch?** That's a failure like any other,
-  and uses a retry, since a retry comes at once. The signal then stops the new start.
+There are none.
 
 ## Rules that must always hold
 1. Sleep never uses up my awake-time allowance, nor the time that my job, or any process that it
@@ -73,6 +66,11 @@ These are about `--retry`, and were decided without the owner.
 - A job that lidwatch asked to quit hasn't failed, however it ends. One that dies of a refresh has.
 - If the job fails just as a restart comes due, that's a restart, and uses no retry. A refresh that
   comes due just as the job is retried isn't sent, and is marked "outranked".
+- A job that fails just as a stop comes due isn't retried. The exit code is its own, and not 124.
+- A retry is used up even if the job then can't be started. The run ends with 126 or 127 and is
+  unfinished, so carrying it on makes the start that the retry paid for.
+- A job that a shutdown kills before lidwatch gets its own signal has failed like any other, and
+  uses a retry. The signal then stops the new start.
 - A retry's row keeps the N that was given at the time. A larger N doesn't reopen a finished run.
 
 ### With `--resume`
