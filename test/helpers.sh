@@ -39,3 +39,16 @@ use_strace() {
 expect_output() {
   [ "$(cat out)" = "$(printf "$1")" ] || { echo "expected '$1', but got: $(cat out)"; exit 1; }
 }
+
+# Starts a check in the background, in a new folder below this one.
+beside() {
+  (cd "$(mktemp -d case.XXXXXX)"; echo "$*" > what; "$@"; rm what) &
+  checks="${checks:-} $!"
+}
+
+# Waits for those checks, and lists any that failed.
+expect_all_to_pass() {
+  for check in $checks; do wait "$check" || true; done
+  checks=
+  if cat case.*/what 2> /dev/null; then echo "those cases failed"; exit 1; fi
+}

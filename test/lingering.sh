@@ -25,3 +25,33 @@ expect_text err "$row"
 expect_exit 124 --awake 1s sh -c '(sleep 5; echo late) & echo made'
 expect_output made
 expect_text err stopped
+
+# helper SECONDS: works for that long, and notes what becomes of it. Tidying up takes a while too.
+cat > helper <<'END'
+trap 'echo asked; sleep 0.5; echo tidied; exit' TERM
+touch ready
+if sleep "$1"; then echo finished; else sleep 1; fi
+END
+
+# check HOW END CODE SECONDS: the job starts that helper, and then ends by the command END.
+check() {
+  job="$1 sh ../helper $4 & until [ -e ready ]; do sleep 0.1; done; $2"
+  expect_exit "$3" --grace 4s --resume run sh -c "$job"
+  if [ "$4" = 1 ]; then
+    expect_output finished
+    expect_no_text err "$row"
+  else
+    expect_output 'asked\ntidied'
+    [ "$(grep -c "$row" err)" = 1 ]
+  fi
+}
+
+# Wherever a helper is and however the job ends, it either finishes undisturbed or is reported.
+for seconds in 1 60; do
+  for how in '' setsid 'setsid -f' 'env -i'; do
+    beside check "$how" 'exit 0' 0 $seconds
+    beside check "$how" 'exit 3' 3 $seconds
+    beside check "$how" 'kill -KILL $$' 137 $seconds
+  done
+  expect_all_to_pass
+done
