@@ -5,7 +5,7 @@ There are none.
 
 ## Rules that must always hold
 1. Sleep never uses up my awake-time allowance, nor the time that my job, or any process that it
-   leaves behind, is given to quit.
+   leaves behind, is given to finish or to quit.
 2. Changing the calendar, even while the laptop is off, never alters an elapsed-time limit, and is
    never taken for a sleep.
 3. When several limits pass during one sleep, only the strongest action is taken.
@@ -18,6 +18,8 @@ There are none.
    running.
 9. A run never gets more retries than I allowed, and carrying it on gives back none that was saved
    as used.
+10. When a run succeeds, either my job's helpers finished or the report says that they were ended.
+    One that couldn't be killed is also named there, as left running.
 
 ## Other rules
 - A restart or a retry doesn't renew the limits, so a job that keeps being started again still has
@@ -27,7 +29,8 @@ There are none.
 - If the job has just ended by itself, a rule is only marked "outranked" if the job is started
   again, or a stop keeps it from being.
 - A job isn't done while a helper lingers, even if its first process has succeeded. A limit that
-  passes during that helper's grace still gives 124, or restarts the job.
+  passes meanwhile still gives 124, or restarts the job, and a signal leaves the run unfinished.
+  A refresh reaches nobody then, though the report shows it as sent.
 - Lidwatch stays under the terminal's job control, so that Ctrl-C works. In a background pipeline
   where another program reads the terminal, it's paused too, and the job has no limits until `fg`.
 - `--report` doesn't refuse the file that the job's output goes to, and replaces that output.
@@ -42,10 +45,11 @@ There are none.
 - While the job is quitting, a refresh or another restart adds nothing, but a stop cancels the
   restart.
 - A refresh goes to the job's first process alone. SIGTERM goes to all of its processes, and is
-  followed by SIGCONT in case they're paused. With a grace of over a minute, those that outlive the
-  first process may get a second SIGTERM after that minute.
-- The job counts as running until its last process has gone. Those that it leaves behind get
-  SIGTERM, and are killed after the grace. If lidwatch is killed, they're all killed at once.
+  followed by SIGCONT to its process group, in case that's paused.
+- The job counts as running until its last process has gone. If lidwatch is killed, they're all
+  killed at once.
+- The row for ended helpers comes just before the job's end. A job that was asked to quit gets none,
+  since the signals that it was sent have rows.
 - A process that can't be killed, as under sudo, is given up on, and the report gives its ID. If the
   job was to be restarted or retried, it isn't, and the run ends with 126 without waiting for it.
   The same goes if lidwatch can't look for such processes.

@@ -39,6 +39,12 @@ The job's output passes through. Its input is empty, since a restart couldn't re
 `sh -c './make-maps < fields'` to give it some. It finds in `LIDWATCH_START` which start of the run
 this is, from 1 and counting restarts and retries, so that it can pick up its own work.
 
+When the job's first process ends by itself, whether or not it failed, its helpers get the length of
+`--grace`, in awake time, to finish undisturbed. The job ends as soon as they have. Any that are
+still there get SIGTERM and another grace, and the report says "ended the helpers that the job left
+running". The exit code is still the job's own. A stop, a restart or a signal to lidwatch doesn't
+wait for them, and asks them to quit at once.
+
 **A paused lidwatch holds the job to no limit.** It ignores Ctrl-Z, but SIGSTOP pauses it, and so
 does being in a background pipeline where another program reads the terminal. The job runs on.
 
@@ -150,6 +156,7 @@ For any readings of the clocks, it's proved of lidwatch's decisions that:
 - A job that ended before it was asked to quit keeps its own exit code, unless it's to be restarted
   or retried, or lidwatch has received a signal. If a job was stopped, the result names the last
   signal that lidwatch saw before it ended or, if there was none, the rule that stopped it.
+- If helpers were reported to have been ended, the run never succeeds without a row that says so.
 - A retry is granted exactly when the job has failed by itself, a retry is left, and no restart,
   stop or signal came with its end. Nothing else uses one up.
 - Carrying a run on gives back no retry that was saved as used. A power cut does give back those
@@ -183,9 +190,10 @@ It's proved of the code around those decisions that:
 
 ## What's only tested
 
-- **The processes that a job leaves behind.** Stet's runtime finds them, times their grace, kills
-  them, and reports the job's end once they've gone, so the proofs stop there. test/leftovers.sh
-  checks that neither sleep nor the calendar uses up that grace, and test/survivors.sh that the
+- **The processes that a job leaves behind.** Stet's runtime finds them, times both their graces,
+  ends them, and reports that and the job's end once they've gone, so the proofs stop there.
+  test/lingering.sh checks that they either finish or are reported, test/leftovers.sh that neither
+  sleep nor the calendar uses up a grace, and test/survivors.sh that the
   search finds one that the runtime gave up on or lost track of. The search can also take another
   program's process for the job's, and so refuse a restart or a retry (see REVIEWS.md).
 - **Waking on time.** The proof is about the wait that's asked for. test/slow_disk.sh checks that

@@ -1,8 +1,10 @@
 // Starts the user's command, and waits for it.
 import exec
+import tasks
 import ./outcome { JobEnd, StartFailure }
 
-// `grace` is how long the job's processes have to quit, between SIGTERM and SIGKILL.
+// `grace` is how long the job's processes have to quit, between SIGTERM and SIGKILL. Its helpers
+// have as long to finish before that, if its first process ends by itself.
 pub data Job { program: Text, arguments: List<Text>, grace: Duration }
 
 // `number` says which start of the run this is, from 1.
@@ -14,7 +16,7 @@ pub fn Job.start(self, number: Int) -> exec.Child {
     output: :inherit,
     error: :inherit,
     // A tree has ended only once all of its processes have, but for those in survivors.stet.
-    group: :tree(0s),
+    group: :tree(@grace),
     ends_group: :after(@grace),
   }
 
@@ -26,18 +28,26 @@ pub fn Job.start(self, number: Int) -> exec.Child {
   }
 }
 
+// `end` is that of the job's first process. With `had_leftovers`, some of its processes had to be
+// ended by Stet's runtime, or killed.
+pub data Exit { end: JobEnd, had_leftovers: Bool }
+
 // Returns none if the wait was canceled while the job was still running.
-pub fn wait_for_end(child: exec.Child) -> JobEnd? {
-  claim last exec.wait_for_end returned seen and match result {
-    some(:exited(code)) => seen is :exited(number) and number == code
-    some(:killed(signal)) => seen is :killed(number) and number == signal
-    none => seen is :timed_out
+pub fn wait_for_end(child: exec.Child) -> Exit? {
+  claim last exec.wait_and_kill_leftovers returned told and told == result?.had_leftovers
+  claim if result is some(exit) {
+    last exec.wait_for_end returned seen and match exit.end {
+      :exited(code) => seen is :exited(number) and number == code
+      :killed(signal) => seen is :killed(number) and number == signal
+    }
   }
 
-  match exec.wait_for_end(child) {
+  had_leftovers = try exec.wait_and_kill_leftovers(child)
+  end: JobEnd = match tasks.uncanceled(forever, () => exec.wait_for_end(child)) {
     :exited(code) => :exited(u8(code))
     :killed(signal) => :killed(signal)
-    :timed_out => none
-    :gone => panic("a job's end is only collected once")
+    :timed_out | :gone => panic("the job has ended, and its end is only collected once")
   }
+
+  Exit { end, had_leftovers }
 }

@@ -19,6 +19,7 @@ pub type Event =
   | survived(List<Int>)  // These processes were still running after the job's end.
   | not_saved(Kept, Text)
   | retried(number: Retries, allowed: Retries)
+  | ended_helpers  // They outlasted their grace, after the job's first process had ended by itself.
 
 // `span` is the position in the timeline of the awake stretch in which the event was noticed, and
 // `at` is the elapsed time.

@@ -833,7 +833,10 @@ fn expect_to_agree_with_the_model(take story: Story, cuts: [Cut] = []) {
   story.rules.push(GivenRule { kind: :awake, seconds: 50, strength: 3 })
 
   Exec.register("job", script_of(model.tireless))
-  for behavior in story.copies { Exec.register_once("job", script_of(behavior)) }
+  for behavior in story.copies {
+    Exec.register_once("job", script_of(behavior))
+    Exec.killed_leftovers.answer_next(behavior.leaves_helpers)
+  }
 
   expected = story.expected(cuts)
   resume = if cuts.is_empty() { "" } else { "--resume run" }

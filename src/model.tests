@@ -44,8 +44,8 @@ pub type Soon = Int where 0 <= it <= 7
 pub type Work = succeeds_after(Soon) | fails_after(Soon) | endless
 
 // How one copy of the job behaves. A stubborn one ignores every signal but SIGKILL, and any other
-// dies of the first that it gets.
-pub data Behavior { work: Work, is_stubborn: Bool }
+// dies of the first that it gets. The time that it takes includes any wait for its helpers.
+pub data Behavior { work: Work, is_stubborn: Bool, leaves_helpers: Bool = false }
 
 pub const tireless = Behavior { work: :endless, is_stubborn: true }
 
@@ -117,6 +117,7 @@ type Run {
   signals: List<unix.SignalKind> = [],
   lines: List<Text> = ["awake"],
   is_stubborn: Bool = false,
+  leaves_helpers: Bool = false,
   job_ends_at: Int = 0,
   job_ending: Ending = Ending { code: 0, words: "" },
   asked_at: Int? = none,
@@ -130,6 +131,7 @@ fn Run.start_job(edit self) {
   (lasts, code) = behavior.own_end()
   @starts += 1
   @is_stubborn = behavior.is_stubborn
+  @leaves_helpers = behavior.leaves_helpers
   @job_ends_at = @awake + lasts
   @job_ending = Ending { code, words: "the job exited with code {code}" }
   @asked_at = none
@@ -243,6 +245,10 @@ fn Run.look(edit self) -> Ending? {
   }
 
   if has_ended {
+    if @leaves_helpers and @asked_at is none {
+      @lines.push("ended the helpers that the job left running")
+    }
+
     @lines.push(@job_ending.words)
     if strength != 2 {
       return if ended_by_itself { @job_ending } else { @stopping }

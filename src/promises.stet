@@ -138,6 +138,18 @@ pub fn no_job_is_retried_too_often(take supervisor: Supervisor, looks: [Look]) -
   starts
 }
 
+// A run never succeeds in silence if its helpers had to be ended, even if a signal comes just then.
+pub fn no_success_hides_ended_helpers(take supervisor: Supervisor, look: Look) -> Bool {
+  require look.now.follows(supervisor.timeline.latest) and supervisor.final_outcome() is none
+  require look.had_leftovers
+  claim result
+
+  order = supervisor.decide(look)
+  success = Outcome.ended(:exited(0))
+  has_succeeded = order == :finish(success) or supervisor.final_outcome() == success
+  not has_succeeded or supervisor.journal.any(entry => entry.event is :ended_helpers)
+}
+
 // No later look can reopen a finished run, so no later save can either.
 pub fn a_finished_run_stays_finished(take supervisor: Supervisor, look: Look) -> Bool {
   require look.now.follows(supervisor.timeline.latest) and supervisor.final_outcome() is not none

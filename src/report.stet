@@ -145,6 +145,7 @@ fn Report.describe(self, event: Event) -> Text {
     :sent(signal) => "sent the job {signal_name(signal)}"
     :not_sent(signal, cause) => "couldn't send the job {signal_name(signal)}: {cause}"
     :ended(end) => describe_end(end)
+    :ended_helpers => "ended the helpers that the job left running"
     :retried(number, allowed) => "the job failed: retry {number} of {allowed}"
     :survived(pids) => "the job left processes running: {pids.map(pid => "{pid}").join(", ")}"
     :not_saved(kept, cause) => "couldn't save the {kept.name}: {cause}"

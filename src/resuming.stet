@@ -58,7 +58,7 @@ pub fn Supervisor.carry_on(
   // After a boot there's no telling a correction from the time off.
   claim @journal
     == old @journal
-      + events_of(
+      + @events_of(
         Look { now },
         if has_booted { now } else { old @timeline.latest },
         due,

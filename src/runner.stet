@@ -185,7 +185,9 @@ fn Runner.follow(edit self, child: exec.Child, signals: sockets.SignalQueue) -> 
 
   claim before Supervisor.decide(_, look) {
     (last clocks.read returned now and look.now == now)
-      and (last job.wait_for_end returned ended and look.ended == ended)
+      and (last job.wait_for_end returned seen
+        and look.ended == seen?.end
+        and look.had_leftovers == (seen?.had_leftovers == true))
   }
 
   claim before Supervisor.decide(_, look) {
@@ -235,16 +237,18 @@ fn Runner.follow(edit self, child: exec.Child, signals: sockets.SignalQueue) -> 
 
     // Starting the job or making the drafts may have taken a while since the last look.
     patience = @supervisor.patience(clocks.read())
-    var (ended, received) =
+    var (exit, received) =
       tasks.race(() => job.wait_for_end(child), () => signals.next(wait: patience))
 
     // On a busy laptop the job's end can overtake a signal that came first. A shutdown signals
     // both, and shouldn't use up a retry.
-    if ended is not none and received is none { received = signals.next(wait: 0s) }
+    if exit is not none and received is none { received = signals.next(wait: 0s) }
     interrupt = if received is some(:tstp) { none } else { received }
+    had_leftovers = exit?.had_leftovers else false
 
     // The clocks are read after the wait, so that the order takes in any sleep during it.
-    match @supervisor.decide(Look { now: clocks.read(), ended, interrupt }) {
+    look = Look { now: clocks.read(), ended: exit?.end, had_leftovers, interrupt }
+    match @supervisor.decide(look) {
       :wait => {}
       // The job's helpers don't expect this signal, and most of them would die of it.
       :refresh => @send(child, @plan.refresh_signal, to_group: false)

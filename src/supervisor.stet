@@ -14,9 +14,14 @@ import ./timeline { Timeline }
 // often.
 const look_every = 1s
 
-// What was seen in one look: the clocks, the job's end if it has just ended, and any signal that
-// asks lidwatch to stop.
-pub data Look { now: Reading, ended: JobEnd? = none, interrupt: unix.SignalKind? = none }
+// What was seen in one look: the clocks, the job's end if it has just ended, whether any of its
+// processes had to be ended for that, and any signal that asks lidwatch to stop.
+pub data Look {
+  now: Reading,
+  ended: JobEnd? = none,
+  had_leftovers: Bool = false,
+  interrupt: unix.SignalKind? = none,
+}
 
 // A look leads to one order, however many rules came due.
 pub type Order = wait | refresh | ask_to_quit | kill | start_again | finish(Outcome)
@@ -115,8 +120,15 @@ spec fn Supervisor.dated(self, event: Event) -> Entry {
 }
 
 // What a look adds to the journal. Each rule that came due is there once, and is outranked if it's
-// weaker than `in_effect`.
-spec fn events_of(look: Look, previous: Reading, due: [Rule], in_effect: Action) -> [Event] {
+// weaker than `in_effect`. If the job was asked to quit, so were its helpers, and that's been
+// noted.
+spec fn Supervisor.events_of(
+  self,
+  look: Look,
+  previous: Reading,
+  due: [Rule],
+  in_effect: Action,
+) -> [Event] {
   corrected: [Event] = if look.now.correction_since(previous) is some(jump) {
     [:corrected(jump)]
   } else {
@@ -124,8 +136,9 @@ spec fn events_of(look: Look, previous: Reading, due: [Rule], in_effect: Action)
   }
 
   interrupted: [Event] = if look.interrupt is some(signal) { [:interrupted(signal)] } else { [] }
+  helpers: [Event] = if look.had_leftovers and @job is :running { [:ended_helpers] } else { [] }
   ended: [Event] = if look.ended is some(end) { [:ended(end)] } else { [] }
-  corrected + due.map(rule => event_of(rule, in_effect)) + interrupted + ended
+  corrected + due.map(rule => event_of(rule, in_effect)) + interrupted + helpers + ended
 }
 
 spec fn event_of(rule: Rule, in_effect: Action) -> Event {
@@ -162,7 +175,8 @@ fn Supervisor.note_what_was_seen(
   in_effect: Action,
 ) {
   claim @journal
-    == old @journal + events_of(look, previous, due, in_effect).map(event => @dated(event))
+    == old @journal
+      + (old self).events_of(look, previous, due, in_effect).map(event => @dated(event))
   claim identical(self, Supervisor { ..old self, journal: @journal })
 
   if look.now.correction_since(previous) is some(jump) { @note(:corrected(jump)) }
@@ -177,6 +191,7 @@ fn Supervisor.note_what_was_seen(
   }
 
   if look.interrupt is some(signal) { @note(:interrupted(signal)) }
+  if look.had_leftovers and @job is :running { @note(:ended_helpers) }
   if look.ended is some(end) { @note(:ended(end)) }
 }
 
@@ -314,7 +329,7 @@ pub fn Supervisor.decide(edit self, look: Look) -> Order {
   // loses nothing.
   claim @journal
     == before.journal
-      + events_of(
+      + before.events_of(
         look,
         before.timeline.latest,
         before.due_at(look.now),

@@ -55,3 +55,21 @@ for seconds in 1 60; do
   done
   expect_all_to_pass
 done
+
+# Nor does a restart or a signal wait for them, and each gives them the grace to tidy up.
+job='echo "start $LIDWATCH_START"; [ $LIDWATCH_START = 2 ] || setsid sh helper 30 &'
+expect_exit 0 --grace 1m --awake 2s=restart sh -c "$job"
+expect_output 'start 1\nasked\ntidied\nstart 2'
+
+rm ready
+"$PROGRAM" --grace 1m sh -c "$job" > out 2> err &
+timeout 20 sh -c 'until [ -e ready ]; do sleep 0.1; done'
+kill $!
+code=0
+wait $! || code=$?
+[ "$code" = 143 ]
+expect_output 'start 1\nasked\ntidied'
+
+# A refresh leaves them alone, and the job ends as soon as they have.
+expect_exit 0 --grace 1h --awake 0.5s=refresh --awake 30s sh -c 'sh helper 2 &'
+expect_output finished

@@ -45,7 +45,7 @@ flock -n 9 && echo "$LIDWATCH_START"
 setsid sleep 60 &
 exit 3
 END
-expect_exit 3 --resume most --report report --retry 100 --grace 1s sh locker
+expect_exit 3 --resume most --report report --retry 100 --grace 50ms sh locker
 seq 101 | cmp - out
 [ "$(grep -c 'the job failed: retry' report)" = 100 ]
 

@@ -23,7 +23,7 @@ expect_exit 126 ./out
 )
 
 # Nothing that the job started outlives it.
-expect_exit 0 sh -c 'setsid sleep 60 & echo $! > helper'
+expect_exit 0 --grace 1s sh -c 'setsid sleep 60 & echo $! > helper'
 expect_gone helper
 
 # A stopped job gets to clean up, even if it's paused, and even below a shell that quits at once.

@@ -13,7 +13,7 @@ expect_no_text out overran
 expect_text err 'sent the job SIGTERM'
 
 # Nor does it hold up the record, whose copy shows the second limit as passed.
-limits='--awake 0.5s=continue --awake 1s=continue'
+limits='--awake 0.5s=continue --awake 1s=continue --grace 0.1s'
 copier='[ $LIDWATCH_START = 2 ] || { yes >&2 & sleep 3; cp run cut; }'
 "$PROGRAM" --resume run --report /dev/stderr $limits sh -c "$copier" 2>&1 | { sleep 5; tail > err; }
 expect_exit 0 --resume cut $limits sh -c "$copier"
