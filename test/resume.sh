@@ -46,6 +46,15 @@ expect_exit 124 --resume cut --elapsed 1.5s=restart --elapsed 3s sh job.sh
 expect_output ''
 expect_text err outranked
 
+# A shutdown's SIGTERM reaches the job before lidwatch.
+job='echo "start $LIDWATCH_START"; if [ "$LIDWATCH_START" = 1 ]; then kill -TERM $$; fi'
+expect_exit 143 --resume shutdown sh -c "$job"
+expect_output 'start 1'
+expect_text err SIGTERM
+expect_exit 0 --resume shutdown sh -c "$job"
+expect_output 'start 2'
+expect_text err 'off for'
+
 echo 'north pasture: 212 sheep' > herd.txt
 expect_exit 125 --resume herd.txt echo started
 expect_output ''
