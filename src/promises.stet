@@ -150,6 +150,16 @@ pub fn no_success_hides_ended_helpers(take supervisor: Supervisor, look: Look) -
   not has_succeeded or supervisor.journal.any(entry => entry.event is :ended_helpers)
 }
 
+// However the job meets a shutdown, a run with no stop due is never finished with SIGTERM's code.
+pub fn no_shutdown_finishes_a_run(take supervisor: Supervisor, look: Look) -> Bool {
+  require look.now.follows(supervisor.timeline.latest) and supervisor.final_outcome() is none
+  proved require not supervisor.is_called_for(:stop, look.now)
+  claim result
+
+  _ = supervisor.decide(look)
+  supervisor.final_outcome()?.exit_code() != 143
+}
+
 // No later look can reopen a finished run, so no later save can either.
 pub fn a_finished_run_stays_finished(take supervisor: Supervisor, look: Look) -> Bool {
   require look.now.follows(supervisor.timeline.latest) and supervisor.final_outcome() is not none
