@@ -84,6 +84,8 @@ There are none.
   over can repeat that start's `LIDWATCH_START`, and give that retry back.
 - A run is finished once the job has ended by itself and isn't to be started again, or a stop has
   come due, even while the job was quitting for a signal. Its report then gives that as the result.
+- A last start that dies of SIGTERM or exits with 143 leaves the run unfinished. If a stop came due
+  just then, it's finished, with 143. So is a run that an earlier version saved as finished.
 - A job that exits with 0 just as lidwatch gets a signal has succeeded, and so finishes the run, if
   lidwatch hadn't yet asked it to quit.
 - If the job has failed for the last time, a signal before the last save leaves the run unfinished.

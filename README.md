@@ -85,6 +85,18 @@ A run is finished once the job has ended by itself and isn't to be restarted or 
 has come due. A job that couldn't be started leaves it unfinished. So does a signal to lidwatch, as
 at shutdown, unless the job had already succeeded or a stop had come due.
 
+A shutdown may signal the job before lidwatch, which can't know why a job died. So if the last start
+dies of SIGTERM or exits with 143, the run is unfinished too, unless a stop has come due. The exit
+code is 143, and a retry that's left is used as for any failure. That rule has its limits:
+
+- A job that you end with a plain `kill`, or that exits with 143 for its own reasons, is started
+  again by the next command, every time. To be done with its run, remove FILE.
+- A job that a shutdown ends in any other way before lidwatch is signaled, as by SIGKILL or SIGHUP,
+  or that answers SIGTERM with another exit code, still finishes the run.
+- Only the first process counts. If that has succeeded, helpers that a shutdown kills before
+  lidwatch is signaled are taken to have finished.
+- A run that an earlier version saved as finished stays finished.
+
 **A job that catches SIGTERM shouldn't exit with 0 unless its work is done.** At a shutdown it may
 get that signal before lidwatch has asked it to quit, and its success would then finish the run.
 
@@ -166,7 +178,8 @@ For any readings of the clocks, it's proved of lidwatch's decisions that:
 - Carrying a run on leaves its awake time just as it was saved, and adds the time off to its elapsed
   time, or nothing after a boot. The limits that have passed by then come due, and no other limit or
   sleep rule does. The date makes no difference unless the run has a calendar limit.
-- A stop that has come due finishes the run, whatever the clocks say later.
+- A stop that has come due finishes the run, whatever the clocks say later. Without one, a job that
+  dies of SIGTERM or exits with 143 never does.
 
 It's proved of the code around those decisions that:
 

@@ -899,9 +899,11 @@ test "a failing run that's cut off and carried on agrees with the model" (
   seconds: List<Second>,
   retries: model.FewRetries,
   lasts: model.Soon,
+  is_shut_down: Bool,
   cuts: Cuts,
 ) {
-  copies = List.filled(12, Behavior { work: :fails_after(lasts), is_stubborn: false })
+  work: Work = if is_shut_down { :shut_down_after(lasts) } else { :fails_after(lasts) }
+  copies = List.filled(12, Behavior { work, is_stubborn: false })
   expect_to_agree_with_the_model(Story { rules: [rule], seconds, copies, retries }, cuts)
 }
 

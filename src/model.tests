@@ -41,7 +41,7 @@ pub fn Second.shifts(self) -> (Int, Int) {
 }
 
 pub type Soon = Int where 0 <= it <= 7
-pub type Work = succeeds_after(Soon) | fails_after(Soon) | endless
+pub type Work = succeeds_after(Soon) | fails_after(Soon) | shut_down_after(Soon) | endless
 
 // How one copy of the job behaves. A stubborn one ignores every signal but SIGKILL, and any other
 // dies of the first that it gets. The time that it takes includes any wait for its helpers.
@@ -54,6 +54,7 @@ pub fn Behavior.own_end(self) -> (Int, u8) {
   match @work {
     :succeeds_after(seconds) => (seconds * 1000 + 701, 0)
     :fails_after(seconds) => (seconds * 1000 + 701, 3)
+    :shut_down_after(seconds) => (seconds * 1000 + 701, 143)
     :endless => (300_000, 0)
   }
 }
@@ -236,7 +237,8 @@ fn Run.look(edit self) -> Ending? {
 
   @note_due(due, strength)
   has_succeeded = has_ended and @asked_at is none and @job_ending.code == 0
-  if has_succeeded or (ended_by_itself and strength != 2) { @finished = @job_ending }
+  is_final = @job_ending.code != 143 or @finished is not none
+  if has_succeeded or (ended_by_itself and strength != 2 and is_final) { @finished = @job_ending }
 
   if request is some(received) {
     words = "lidwatch received {name_of(received.signal)}"

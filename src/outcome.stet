@@ -6,6 +6,10 @@ import ./rules { Rule }
 pub const own_failure_code: u8 = 125
 
 pub type JobEnd = exited(u8) | killed(unix.SignalNumber)
+
+// A shell exits with 143 when SIGTERM has killed its last command.
+pub fn JobEnd.is_by_sigterm(self) -> Bool { self is :killed(15) | :exited(143) }
+
 pub type StartFailure = missing | refused(Text)
 
 pub type Outcome =

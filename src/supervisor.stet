@@ -38,7 +38,7 @@ pub type Supervisor {
   // Why the run is ending. Without one, a job that's quitting will be started again.
   verdict: Outcome? = none,
   // Either of these finishes the run for good: the first stop that came due, and how the job ended
-  // by itself, if it isn't to be started again.
+  // by itself, if it isn't to be started again or carried on.
   stop: Rule? = none,
   own_end: JobEnd? = none,
   // More may have been used than are allowed now, if the run was carried on with fewer.
@@ -307,7 +307,8 @@ pub fn Supervisor.decide(edit self, look: Look) -> Order {
   claim if result is not :finish(_) { before.is_reason_to_end(@verdict, look) }
 
   // A stop that has come due is never forgotten, whatever else happens. The job's end only finishes
-  // the run if it was the job's own, and if a signal came with it, only if it's a success.
+  // the run if it was the job's own, and if a signal came with it, only if it's a success. An end
+  // by SIGTERM only does if a stop has come due.
   claim @stop
     == if before.stop is none and before.is_called_for(:stop, look.now) {
       rules.strongest(before.due_at(look.now))
@@ -315,8 +316,11 @@ pub fn Supervisor.decide(edit self, look: Look) -> Order {
       before.stop
     }
 
+  spec has_a_stop = before.stop is not none or before.is_called_for(:stop, look.now)
+  spec may_be_a_shutdown = look.ended is some(:killed(15) | :exited(143)) and not has_a_stop
+  spec has_succeeded = before.job is :running and look.ended == :exited(0)
   claim @own_end
-    == if result is :finish(:ended(_)) or (before.job is :running and look.ended == :exited(0)) {
+    == if has_succeeded or (result is :finish(:ended(_)) and not may_be_a_shutdown) {
       look.ended
     } else {
       before.own_end
@@ -363,7 +367,8 @@ pub fn Supervisor.decide(edit self, look: Look) -> Order {
         return :start_again
       }
 
-      @own_end = end
+      // A shutdown's SIGTERM may reach the job well before it reaches lidwatch.
+      if @stop is not none or not end.is_by_sigterm() { @own_end = end }
       return :finish(:ended(end))
     }
 

@@ -156,6 +156,24 @@ test "a run is finished by the job's own end, unless it's to be restarted" {
   expect supervisor.final_outcome() == outcome
 }
 
+test "a last start that SIGTERM ends leaves the run unfinished, unless a stop has come due" {
+  end = each<JobEnd>(:killed(15), :exited(143))
+  var supervisor = with_every_action(retries: 1)
+  expect supervisor.pass(ended: end) == :start_again and supervisor.retries_used == 1
+  (asleep, outcome) = each<(Duration, Outcome?)>((0h, none), (9h, :ended(end)))
+  expect supervisor.pass(asleep: asleep, ended: end) == :finish(:ended(end))
+  expect supervisor.final_outcome() == outcome
+}
+
+test "any other failure finishes the run, and so does SIGTERM if it was saved as having done so" {
+  end = each<JobEnd>(:killed(1), :killed(2), :killed(9), :exited(15), :exited(142), :exited(144))
+  var supervisor = with_every_action()
+  _ = supervisor.pass(ended: end)
+  expect supervisor.final_outcome() == :ended(end)
+  supervisor.own_end = :killed(15)
+  expect supervisor.final_outcome() == :ended(:killed(15))
+}
+
 test "a stop finishes the run as it comes due, before or after a signal" {
   var supervisor = with_every_action()
   if each(false, true) { _ = supervisor.pass(interrupt: :term) }
