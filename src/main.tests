@@ -495,6 +495,39 @@ test "a report that can't be saved starts nothing" {
   expect Exec.calls.is_empty()
 }
 
+// The file may begin with as much as it likes of a real report's first line and next label.
+type Likeness = Int where 0 <= it <= 22
+
+test "whatever a file holds that isn't a report, it's refused and nothing changes" (
+  likeness: Likeness,
+  rest: List<u8>,
+) {
+  match each("is new", "is unfinished", "is finished") {
+    "is new" => {}
+    "is unfinished" => cut_off("maps", 1s)
+    else => _ = lidwatch("--resume run maps")
+  }
+
+  io.save("notes", concat([
+    "Job:     maps\nResult:  "[..likeness],
+    "#",
+    rest.filter(c => c != 'R'),
+  ]))
+  (files, starts) = (copy Fs.files, Exec.calls.size)
+  expect lidwatch("--resume run --report notes maps") == 125
+  expect Log.lines.size == 1 and Log.lines[0].contains("notes")
+  expect Fs.files == files and Exec.calls.size == starts
+}
+
+test "an empty file is replaced, and so is the report of any job" (command: List<Text>) {
+  io.save("report", "")
+  Env.arguments = ["--report", "report", "--"] + command.map(word => word.replace("\0", "")) + [""]
+  _ = main()
+  expect saved().contains("Result:  ")
+  expect lidwatch("--report report maps north") == 0
+    and saved().starts_with("Job:     maps north\n")
+}
+
 // Lidwatch isn't running for this long, while the laptop is awake.
 fn stay_off(time: Duration) { _ = tasks.sleep(time) }
 
