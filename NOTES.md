@@ -20,6 +20,7 @@ There are none.
    as used.
 10. When a run succeeds, either my job's helpers finished or the report says that they were ended.
     One that couldn't be killed is also named there, as left running.
+11. Whatever my file held at the start, `--report` never destroys it, unless it was a report.
 
 ## Other rules
 - A restart or a retry doesn't renew the limits, so a job that keeps being started again still has
@@ -33,7 +34,10 @@ There are none.
   A refresh reaches nobody then, though the report shows it as sent.
 - Lidwatch stays under the terminal's job control, so that Ctrl-C works. In a background pipeline
   where another program reads the terminal, it's paused too, and the job has no limits until `fg`.
-- `--report` doesn't refuse the file that the job's output goes to, and replaces that output.
+- `--report` only looks at its file at the start, and refuses one that it can't read. It accepts an
+  empty file that the job's output goes to, and replaces that output.
+- A file begins as a report does if its first two lines have the labels "Job:" and "Result:", padded
+  as in a report. The streams are /dev/stdin, /dev/stdout, /dev/stderr and /dev/fd/N.
 - In a new run, a calendar limit that has already passed is refused before the job starts, since the
   laptop's date may be wrong. An unknown time zone is always refused.
 - A calendar limit becomes a fixed moment at the start. If summer time repeats it, it's the first

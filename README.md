@@ -116,8 +116,10 @@ without starting it. A refresh or a restart is met by the start itself.
 
 It's printed on standard error at the end. With `--report FILE` it's kept in that file instead, and
 saved after each event and each awake minute, so there's one to read even if the battery dies.
-**`--report` replaces whatever its file held,** even the job's own output or an earlier run's
-report.
+If FILE is an ordinary file that exists at the start, it has to be empty or begin as a report does.
+Otherwise lidwatch exits with 125, starts nothing and changes no file. **An earlier report is
+replaced,** along with anything that was added to it, and so is whatever the job writes there. A
+stream, as in `--report /dev/stdout >> log`, gets each save in turn.
 
     Job:     maps north
     Result:  stopped, because the calendar limit of 2027-01-08 06:00:00 UTC passed
@@ -194,6 +196,8 @@ It's proved of the code around those decisions that:
 - A record reads back just as it was written. The job is never started if the record that was read
   is finished, or if a stop came due in the time off. Once FILE has been found unfit, nothing is
   saved.
+- With `--report`, nothing is started or saved until its file has passed the check at the start.
+  What that check accepts is only tested.
 - The loop that enforces the limits touches no file and prints nothing.
 - The exit code for each outcome is the one given above.
 - The report's table has one row for each stretch, gap, time off and recorded event, with each

@@ -11,6 +11,7 @@ import unix
 import zone
 import ./clocks
 import ./job
+import ./report_file
 import ./supervisor
 import ./survivors
 import ./options { Options }
@@ -63,6 +64,8 @@ claim never uses ProcessControl
 
 // Returns the run that's in the file for --resume, or else a new one.
 fn find_run(given: Options) -> Runner {
+  claim if succeeds { (result.plan.report_path is none) == (given.report is none) }
+
   plan = given.plan(zone.local(system.time_zone()))
   file = given.resume else return Runner.new(plan, given.new_rules(Clock.now(), plan.here), none)
 
@@ -84,6 +87,11 @@ fn last_request(signals: sockets.SignalQueue) -> unix.SignalKind? {
 }
 
 fn supervise(given: Options) -> u8 {
+  // Nothing is started or saved until the report's file has passed its check.
+  claim before io.save(path, _) { report_file.check(path) returned _ }
+  claim before record_file.save { given.report is none or report_file.check returned _ }
+  claim before job.Job.start { given.report is none or report_file.check returned _ }
+
   claim if succeeds {
     last find_run returned found
       and if found.foregone is some(ending) {
@@ -94,6 +102,7 @@ fn supervise(given: Options) -> u8 {
   }
 
   var run = find_run(given)
+  if run.plan.report_path is some(path) { report_file.check(path) }
 
   // A file that can't be written is found out before any work is done.
   if run.foregone is none { run.save_before_starting() }

@@ -34,7 +34,7 @@ pub const caught_signals: List<unix.SignalKind> = [:int, :term, :hup, :quit, :ts
 const still_running = "its last copy is still running"
 
 pub type Runner {
-  plan: Plan,
+  pub readonly plan: Plan,
   supervisor: Supervisor,
   recording: Recording?,
   drafted: Mark,
