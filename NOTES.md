@@ -11,7 +11,8 @@ There are none.
 3. When several limits pass during one sleep, only the strongest action is taken.
 4. The awake stretches, the gaps and the times off in the report cover the run, without overlap.
 5. A limit that has passed is never missed, and never acts twice.
-6. Two copies of my job never run at once, and a job that's been stopped is never started again.
+6. Two copies of my job never run at once, however soon a run is carried on, and a job that's been
+   stopped is never started again.
 7. However often a run is cut off and carried on, no saved awake time is given back, and time off
    uses none of my awake allowance.
 8. A run saved as finished never starts its job again, and one `--resume` FILE never has two copies
@@ -105,5 +106,6 @@ There are none.
 - FILE has to be writable, even if its run is finished. If it's removed during the run, the next
   save makes it again. If another file has taken its place, saves fail and leave that one alone.
 - If a process from FILE's last copy of the job is still running after 2s, the job isn't started,
-  and the exit code is 126. Lidwatch goes by the saved IDs of the job's process group and of those
-  that it gave up on, so a later process with such an ID is taken for one of them.
+  and the exit code is 126. The same goes for that copy's tracker, which the report doesn't name.
+- Lidwatch goes by the saved IDs of the job's process group and of those that it gave up on, so a
+  later process with such an ID is taken for one of them.

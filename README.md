@@ -100,6 +100,10 @@ code is 143, and a retry that's left is used as for any failure. That rule has i
 **A job that catches SIGTERM shouldn't exit with 0 unless its work is done.** At a shutdown it may
 get that signal before lidwatch has asked it to quit, and its success would then finish the run.
 
+If lidwatch is killed, so is the job. A run that's carried on waits up to 2s for the last copy to
+go, and gives 126 if it hasn't. To help find that copy, the job gets FILE's real path in
+`LIDWATCH_RESUME`, and any process that has the same is taken for the job's.
+
 Carrying a run on uses no retry. FILE keeps how many have been used, and those count against
 whatever `--retry` is given this time. A record from before there was a `--retry` has used none.
 
@@ -217,8 +221,10 @@ It's proved of the code around those decisions that:
   the thread that saves the report doesn't hold up the loop.
 - **That one FILE never has two copies running.** A lock on FILE keeps out a second lidwatch, and
   test/resume.sh races several. The lock goes if lidwatch is killed, so the next one looks for the
-  job's saved process group and survivors. If the runtime's tracker was killed too, that misses a
-  process that left the group, and a job that started after the last save.
+  job's saved tracker, process group and survivors, and for `LIDWATCH_RESUME`, as test/overlap.sh
+  checks. That can miss a process that has dropped the variable, as under `env -i`, or is another
+  user's: if lidwatch was killed before that start was saved, or if the process left the group and
+  the tracker was killed too or gave up on it.
 - **Saving the record:** when it's saved, that a power cut leaves it whole, and that a damaged one
   is refused. So are reading an earlier version's record, noticing a boot, what a signal after the
   job's end leaves, and the number in `LIDWATCH_START`.

@@ -2,15 +2,21 @@
 import exec
 import tasks
 import ./outcome { JobEnd, StartFailure }
+import ./survivors
 
 // `grace` is how long the job's processes have to quit, between SIGTERM and SIGKILL. Its helpers
 // have as long to finish before that, if its first process ends by itself.
 pub data Job { program: Text, arguments: List<Text>, grace: Duration }
 
-// `number` says which start of the run this is, from 1.
-pub fn Job.start(self, number: Int) -> exec.Child {
+// `number` says which start of the run this is, from 1. `record` is the real path of any record.
+pub fn Job.start(self, number: Int, record: Text?) -> exec.Child {
+  var env: List<exec.Variable> = [exec.Variable { name: "LIDWATCH_START", value: "{number}" }]
+  if record is some(path) {
+    env.push(exec.Variable { name: survivors.mark, value: path })
+  }
+
   options = exec.Start {
-    env: [exec.Variable { name: "LIDWATCH_START", value: "{number}" }],
+    env,
     // A restarted job would get only what the earlier one had left unread, so none gets any input.
     input: :discard,
     output: :inherit,

@@ -777,12 +777,25 @@ test "wherever the power fails, the run is carried on, and no start's number is 
   expect lidwatch(arguments) == 124 and start_numbers() is ["1"] | ["2"] | ["1", "2"]
 }
 
+// Puts a process in /proc.
+fn list_process(
+  pid: Int,
+  state: Str = "S",
+  parent: Int = 1,
+  group: Int = 9,
+  threads: Int = 1,
+  start_time: Int = 100,
+) {
+  fields = "{state} {parent} {group} {"0 ".repeat(14)}{threads} 0 {start_time} 0"
+  Fs.write_file("/proc/{pid}/stat", "{pid} (a) b) {fields}\n")
+}
+
 test "a run isn't carried on beside a process that its last copy left, until that has gone" {
   code = lidwatch_and("--resume run --awake 10s=restart maps", [], 5s, () => {
     Exec.orphans.push(Orphan { pid: 600, is_running: true, ignores_signals: true })
   })
 
-  Fs.write_file("/proc/600/stat", "600 (a) b) S 1 600 600")
+  list_process(600)
   for _ in 0..2 {
     expect lidwatch("--resume run --awake 10s=restart maps") == 126
   }
@@ -792,11 +805,56 @@ test "a run isn't carried on beside a process that its last copy left, until tha
 
   match each("ended", "is a zombie", "is from another boot") {
     "ended" => io.remove_tree("/proc/600")
-    "is a zombie" => Fs.write_file("/proc/600/stat", "600 (a) b) Z 1 600 600")
+    "is a zombie" => list_process(600, "Z")
     else => boot()
   }
 
   expect lidwatch("--resume run --awake 10s=restart maps") == 0 and start_numbers() == ["1", "2"]
+}
+
+// Leaves a record in which the job's first process is 700, and its tracker is 699.
+fn cut_off_a_tracked_job() {
+  list_process(699, group: 699)
+  list_process(700, parent: 699, group: 700)
+  Exec.pid.answer_next(700)
+  cut_off("maps", 1s)
+  io.remove_tree("/proc/700")
+}
+
+test "a run isn't carried on while its last tracker is there, and only the job's are named" {
+  cut_off_a_tracked_job()
+  list_process(701, parent: 699)
+  expect timed("--resume run maps") == (126, 2s)
+  expect printed().ends_with("the job left processes running: 701\n")
+
+  // The tracker has given up on it.
+  io.remove_tree("/proc/699")
+  list_process(701)
+  expect lidwatch("--resume run maps") == 126 and Exec.calls.size == 1
+}
+
+test "a run is carried on as soon as its last tracker has gone" {
+  cut_off_a_tracked_job()
+  code = lidwatch_and("--resume run maps", [], 1s, () => {
+    if Exec.calls.size == 1 { list_process(699, "Z") }
+  })
+
+  expect code == 0 and Exec.calls.size == 2 and not printed().contains("the job left")
+}
+
+test "a process is known for the job's by its variable, even if no trace of it was saved" {
+  cut_off("maps", 1s)
+  file = io.real_path("run")
+  expect Exec.start_settings[0].env.any(set => set.name == "LIDWATCH_RESUME" and set.value == file)
+  (variable, code) = each<(Text, u8)>(
+    ("LIDWATCH_RESUME={file}", 126),
+    ("LIDWATCH_RESUME={file}2", 0),
+    ("OLD_LIDWATCH_RESUME={file}", 0),
+  )
+
+  list_process(701)
+  Fs.write_file("/proc/701/environ", "HOME=/\0{variable}\0")
+  expect lidwatch("--resume run maps") == code
 }
 
 fn script_of(behavior: Behavior) -> Script {

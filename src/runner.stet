@@ -93,16 +93,18 @@ pub fn Runner.resume(plan: Plan, take saved: Record, recording: Recording) -> Ru
 
   file = io.real_path(recording.path)
   is_same_boot = saved.boot == recording.boot
-  ids: List<Int> = if is_same_boot and saved.traces.file == file { saved.traces.ids } else { [] }
-  left = survivors.outlasting(ids)
+  earlier = if is_same_boot and saved.traces.file == file { saved.traces } else { Traces { file } }
+  left = survivors.outlasting(earlier)
 
   now = clocks.read()
   has_booted = not (is_same_boot and now.follows(supervisor.timeline.latest))
   supervisor.carry_on(now, has_booted, plan.job.grace, plan.retries)
   var foregone = supervisor.final_outcome(), traces = Traces { file }
   if not left.is_empty() {
-    supervisor.note(:survived(left))
-    traces.ids = ids
+    pids = left.filter(pid => pid != earlier.tracker?.pid)
+    if not pids.is_empty() { supervisor.note(:survived(pids)) }
+    traces = earlier
+    traces.add(pids)
     foregone = foregone else :not_started(:refused(still_running))
   }
 
@@ -145,18 +147,15 @@ fn Runner.run_copies(edit self, signals: sockets.SignalQueue) -> Outcome {
   lookout = Lookout.new()
   loop {
     number = @supervisor.journal.count(entry => entry.event is :started) + 1
-    child = @plan.job.start(number) catch StartFailure(cause) { return :not_started(cause) }
+    file = @recording.map(_ => copy @traces.file)
+    child = @plan.job.start(number, file) catch StartFailure(cause) { return :not_started(cause) }
     @supervisor.note(:started)
-    @traces.ids = [Exec.pid(child)]
+    @traces.begin(Exec.pid(child))
     ending = @follow(child, signals)
 
     left = lookout.survivors()
-    if left is some([]) {
-      @traces.ids = []
-    } else if left is some(pids) {
-      @supervisor.note(:survived(pids))
-      @traces.ids.extend(pids)
-    }
+    @traces.end(left)
+    if left is some(pids) and not pids.is_empty() { @supervisor.note(:survived(pids)) }
 
     if ending is some(reached) { return reached }
     match left {

@@ -1,10 +1,11 @@
 // Finds the processes that are still running after the job's end has been reported. Stet's runtime
 // gives up on one that it can't kill, and loses them all if the process that tracks them is killed.
 // Either way they become lidwatch's own children. If lidwatch itself is killed, the next one looks
-// for them by the IDs in the record.
+// for them by the traces in the record, and by a variable in their environment.
 import exec
 import io
 import tasks
+import unix
 
 // `inherited` has the children that lidwatch began with, such as the reader in `2> >(tee log)`.
 // It's none if the system can't list them.
@@ -32,32 +33,87 @@ fn adopted() -> List<Int>? {
   if Exec.adopted() is :ok(pids) { pids } else { none }
 }
 
+// An ID may be used again, but not with the same start time.
+pub data Identity { pid: Int, start_time: Int? }
+
 // `ids` has the job's process group until it's known to have gone, and any survivors. `file` is the
-// real path of the record's file, since a copy of that has no processes of its own.
-pub data Traces { file: Text = "", ids: List<Int> = [] }
+// real path of the record's file, since a copy of that has no processes of its own. If lidwatch is
+// killed, the `tracker` kills all of the job's processes, and then exits.
+pub data Traces { file: Text = "", ids: List<Int> = [], tracker: Identity? = none }
+
+// The job finds the record's real path in this variable. That marks its processes from their first
+// instant, which is before their traces can be saved, and even if the tracker is killed.
+pub const mark = "LIDWATCH_RESUME"
+
+// Notes a copy of the job that has just been started.
+pub fn Traces.begin(edit self, first_process: Int) {
+  @ids = [first_process]
+  @tracker = status_of(first_process)
+    .map(first => Identity { pid: first.parent, start_time: status_of(first.parent)?.start_time })
+}
+
+// Notes the processes that were `left` at that copy's end, or none if there's no telling.
+pub fn Traces.end(edit self, left: List<Int>?) {
+  @tracker = none
+  if left is some([]) { @ids = [] } else if left is some(pids) { @add(pids) }
+}
+
+pub fn Traces.add(edit self, pids: [Int]) {
+  for pid in pids { @ids.push_unique(pid) }
+}
 
 // When lidwatch is killed so is the job, but that takes a moment.
 const time_to_die = 2s
 
-// Returns the processes that still have one of these IDs, or are in a group that has.
-pub fn outlasting(ids: [Int]) -> List<Int> {
-  if ids.is_empty() { return [] }
+// Returns the processes that are still running of the last copy of the job, and its tracker.
+pub fn outlasting(traces: Traces) -> List<Int> {
   began = Clock.monotonic()
   loop {
-    pids = io.list_names("/proc").filter_map(name => name.to_int())
-    found = pids.filter(pid => group_of(pid) is some(group) and (ids.has(pid) or ids.has(group)))
+    found = traces.search()
     if found.is_empty() or Clock.monotonic() - began >= time_to_die { return found }
     _ = tasks.sleep(50ms)
   }
 }
 
-// Returns none if the process has ended. The file reads "PID (NAME) STATE PARENT GROUP ...".
-fn group_of(pid: Int) -> Int? {
+fn Traces.search(self) -> List<Int> {
+  tracker = if @tracker is some(known) and not is_reused(known) { some(known.pid) } else { none }
+  io.list_names("/proc").filter_map(name => name.to_int()).filter(pid => {
+    status = status_of(pid) else return false
+    has_an_id = @ids.has(pid) or @ids.has(status.group)
+    is_tracked = tracker == pid or tracker == status.parent
+    status.is_running and pid != Process.pid() and (has_an_id or is_tracked or @is_marked(pid))
+  })
+}
+
+// Another user's environment can't be read, and nor can that of a process that's ending.
+fn Traces.is_marked(self, pid: Int) -> Bool {
+  variables = io.read("/proc/{pid}/environ") catch _ { return false }
+  variables.split(0).has("{mark}={@file}")
+}
+
+fn is_reused(known: Identity) -> Bool {
+  known.start_time is some(then) and status_of(known.pid)?.start_time is some(now) and now != then
+}
+
+type Status { is_running: Bool, parent: Int, group: Int, start_time: Int? }
+
+// Returns none if the process has gone. The file reads "PID (NAME) STATE PARENT GROUP ...".
+fn status_of(pid: Int) -> Status? {
   // One that can't be read, as while it's ending, is known only by its own ID.
-  status = io.read("/proc/{pid}/stat") catch e {
-    return if e.reason is :missing { none } else { pid }
+  line = io.read("/proc/{pid}/stat") catch e {
+    if e.reason is :missing { return none }
+    return Status { is_running: true, parent: pid, group: pid, start_time: none }
   }
 
-  [state, _, group, ..] = (try status.cut_last(')').1).words().list() else return none
-  if state == "Z" { none } else { group.to_int() }
+  fields = (try line.cut_last(')').1).words().list()
+  [state, parent, group, ..] = fields else return none
+  threads = try fields.get(17)
+
+  // A process whose main thread has ended looks like a zombie, while its other threads run on.
+  Status {
+    is_running: state != "Z" or threads != "1",
+    parent: try parent.to_int(),
+    group: try group.to_int(),
+    start_time: fields.get(19)?.to_int(),
+  }
 }
