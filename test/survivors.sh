@@ -57,6 +57,14 @@ expect_text out 'started again'
 expect_no_text err 'the job left'
 rm started
 
+# Nor is a daemon that such a child leaves later.
+printf '%s\n' '(sleep 0.5; sleep 12 &) &' 'exec "$@"' > with_a_dialer
+launcher='sh with_a_dialer'
+expect_exit 0 --resume dialed --retry 3 sh -c 'sleep 1; [ $LIDWATCH_START = 2 ]'
+expect_no_text err 'the job left'
+expect_exit 0 --awake 1s=restart sh -c '[ $LIDWATCH_START = 2 ] || sleep 60'
+expect_no_text err 'the job left'
+
 # No signal reaches the job, as if it had become another user through sudo.
 use_strace -e trace=kill,pidfd_send_signal -e inject=kill,pidfd_send_signal:error=EPERM
 expect_no_second_copy exit
