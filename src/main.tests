@@ -371,30 +371,54 @@ fn lidwatch_and(
   ).0
 }
 
-type Copies = Int where 1 <= it <= 4
+// Each Bool is a process, and says whether it's still running.
 type FewProcesses = List<Bool> where it.size <= 3
 
-// Each Bool is a process, and says whether it's still running. Those `inherited` were lidwatch's
-// children before it began, and those `left` pass to it from the copy with that number.
-test "the job is started again just when no process of an earlier copy is running" (
+// What passes to lidwatch while one copy of the job runs. Those that come `early` can only be
+// strangers, and so can those that come `late`, with its end, unless it `had_leftovers`.
+data Adoptions { early: FewProcesses, late: FewProcesses, had_leftovers: Bool }
+
+fn adopt(processes: [Bool], first_pid: Int) {
+  for at, is_running in processes {
+    Exec.orphans.push(Orphan { pid: first_pid + at, is_running, ignores_signals: true })
+  }
+}
+
+// Those `inherited` were lidwatch's children before it began.
+test "the job is started again just when no process that may be an earlier copy's is running" (
   inherited: FewProcesses,
-  left: FewProcesses,
-  left_by: Copies,
+  copies: [Adoptions; 4],
+  is_restarted: Bool,
 ) {
-  for at, is_running in inherited { Exec.orphans.push(Orphan { pid: 500 + at, is_running }) }
-  limits = "--awake 10s=restart --awake 20s=restart --awake 30s=restart --awake 40s"
-  code = lidwatch_and("{limits} maps", [], left_by * 10s - 1s, () => {
-    for at, is_running in left {
-      Exec.orphans.push(Orphan { pid: 600 + at, is_running, ignores_signals: true })
+  sim.set_max_delay(0ms)
+  adopt(inherited, 500)
+  Exec.register("job", Script { steps: [:sleep(10.5s)], code: 3, ignores_signals: true })
+  for each_copy in copies { Exec.killed_leftovers.answer_next(each_copy.had_leftovers) }
+  (options, last_code) = if is_restarted {
+    ("--awake 10s=restart --awake 20.5s=restart --awake 31s=restart --awake 41.5s", 124)
+  } else {
+    ("--retry 3", 3)
+  }
+
+  code = lidwatch_and("{options} job", [], 0s, () => {
+    for at, each_copy in copies {
+      _ = tasks.sleep(9.75s)
+      adopt(each_copy.early, 600 + at * 10)
+      _ = tasks.sleep(0.5s)
+      adopt(each_copy.late, 700 + at * 10)
+      _ = tasks.sleep(0.25s)
     }
   })
 
-  survivors = [0, 1, 2].filter(at => left.get(at) == true).map(at => "{600 + at}")
-  is_cut_short = left_by < 4 and not survivors.is_empty()
-  expect (code, Exec.calls.size) == if is_cut_short { (126, left_by) } else { (124, 4) }
-  expect printed().count("the job left") == min(survivors.size, 1)
-  expect survivors.is_empty()
-    or printed().contains("the job left processes running: {survivors.join(", ")}\n")
+  at = copies.find_where(each_copy => each_copy.had_leftovers and each_copy.late.has(true)) else {
+    expect (code, Exec.calls.size) == (last_code, 4) and not printed().contains("processes running")
+    return
+  }
+
+  named = [0, 1, 2].filter(n => copies[at].late.get(n) == true).map(n => "{700 + at * 10 + n}")
+  expect (code, Exec.calls.size) == (if at < 3 { 126 } else { last_code }, at + 1)
+  expect printed().count("the job left processes running") == 1
+  expect printed().contains("the job left processes running: {named.join(", ")}\n")
 }
 
 test "the job isn't started again if its processes can't be looked for" {
@@ -840,6 +864,15 @@ test "a run is carried on as soon as its last tracker has gone" {
   })
 
   expect code == 0 and Exec.calls.size == 2 and not printed().contains("the job left")
+}
+
+test "a later process with an ID from the record is a stranger, and so are its group and children" {
+  cut_off_a_tracked_job()
+  io.remove_tree("/proc/699")
+  id = each(699, 700)
+  list_process(id, group: id, start_time: 101)
+  list_process(701, parent: id, group: id, start_time: 102)
+  expect lidwatch("--resume run maps") == 0 and not printed().contains("the job left")
 }
 
 test "a process is known for the job's by its variable, even if no trace of it was saved" {
