@@ -22,6 +22,8 @@ There are none.
 10. When a run succeeds, either my job's helpers finished or the report says that they were ended.
     One that couldn't be killed is also named there, as left running.
 11. Whatever my file held at the start, `--report` never destroys it, unless it was a report.
+12. A process that was never the job's holds up no start and isn't named in the report, unless
+    lidwatch can't tell whose it is. README.md says when that is.
 
 ## Other rules
 - A restart or a retry doesn't renew the limits, so a job that keeps being started again still has
@@ -107,5 +109,3 @@ There are none.
   save makes it again. If another file has taken its place, saves fail and leave that one alone.
 - If a process from FILE's last copy of the job is still running after 2s, the job isn't started,
   and the exit code is 126. The same goes for that copy's tracker, which the report doesn't name.
-- Lidwatch goes by the saved IDs of the job's process group and of those that it gave up on, so a
-  later process with such an ID is taken for one of them.

@@ -102,7 +102,7 @@ get that signal before lidwatch has asked it to quit, and its success would then
 
 If lidwatch is killed, so is the job. A run that's carried on waits up to 2s for the last copy to
 go, and gives 126 if it hasn't. To help find that copy, the job gets FILE's real path in
-`LIDWATCH_RESUME`, and any process that has the same is taken for the job's.
+`LIDWATCH_RESUME`.
 
 Carrying a run on uses no retry. FILE keeps how many have been used, and those count against
 whatever `--retry` is given this time. A record from before there was a `--retry` has used none.
@@ -115,6 +115,21 @@ that was fixed at the first start.
 
 Limits that passed in the time off come due together, before the job starts. A stop gives 124
 without starting it. A refresh or a restart is met by the start itself.
+
+## Other programs' processes
+
+The job is never started beside a process of its last copy, and the run ends with 126 instead. A
+process that was never the job's holds up nothing, unless lidwatch can't tell whose it is. Then it
+still refuses, and names that process in the report. That happens in these cases:
+
+- Lidwatch was given a child, as when a script starts something and then execs it, and that leaves
+  an orphan in the last second of a copy of the job that ends badly. It ends badly if any of its
+  processes had to be killed, its helpers had to be ended, it died of SIGKILL or crashed, or it
+  exited with 101 or 102. Some of those can also mean that the job's tracker has died, which is the
+  process named stet-exec. Such an orphan also keeps the run from being carried on, until it's gone.
+- A run is carried on, and another process group has come to have an ID that's in FILE, but has lost
+  its leader. If an earlier version saved FILE, any process with such an ID is taken for the job's.
+- A run is carried on, and the process has FILE's real path in `LIDWATCH_RESUME`.
 
 ## The report
 
@@ -214,9 +229,8 @@ It's proved of the code around those decisions that:
 - **The processes that a job leaves behind.** Stet's runtime finds them, times both their graces,
   ends them, and reports that and the job's end once they've gone, so the proofs stop there.
   test/lingering.sh checks that they either finish or are reported, test/leftovers.sh that neither
-  sleep nor the calendar uses up a grace, and test/survivors.sh that the
-  search finds one that the runtime gave up on or lost track of. The search can also take another
-  program's process for the job's, and so refuse a restart or a retry (see REVIEWS.md).
+  sleep nor the calendar uses up a grace, and test/survivors.sh that the search finds one that the
+  runtime gave up on or lost track of. Telling the job's processes from others is only tested too.
 - **Waking on time.** The proof is about the wait that's asked for. test/slow_disk.sh checks that
   the thread that saves the report doesn't hold up the loop.
 - **That one FILE never has two copies running.** A lock on FILE keeps out a second lidwatch, and

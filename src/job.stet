@@ -38,6 +38,13 @@ pub fn Job.start(self, number: Int, record: Text?) -> exec.Child {
 // ended by Stet's runtime, or killed.
 pub data Exit { end: JobEnd, had_leftovers: Bool }
 
+// Whether the tracker saw every one of the job's processes go. If it's killed or crashes, its own
+// end is given as the job's. The signals are SIGKILL and those of a crash, and the codes are
+// Stet's.
+pub fn Exit.is_clean(self) -> Bool {
+  not @had_leftovers and @end is not :killed(4..=9 | 11 | 31) | :exited(101 | 102)
+}
+
 // Returns none if the wait was canceled while the job was still running.
 pub fn wait_for_end(child: exec.Child) -> Exit? {
   claim last exec.wait_and_kill_leftovers returned told and told == result?.had_leftovers

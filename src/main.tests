@@ -222,13 +222,23 @@ test "a job that couldn't be started isn't retried" {
   expect start_numbers() == ["1"] and not printed().contains("retry")
 }
 
-test "a job isn't retried beside a process that it left" {
-  fail_with([11])
-  code = lidwatch_and("--retry 2 flaky", [], 5s, () => {
-    Exec.orphans.push(Orphan { pid: 600, is_running: true, ignores_signals: true })
-  })
+// The job "flaky" fails after 10.5s, and process 600 passes to lidwatch just before that's seen.
+fn lidwatch_leaving_a_process(arguments: Str, code: Int = 3, had_leftovers: Bool = true) -> u8 {
+  sim.set_max_delay(0ms)
+  Exec.register("flaky", Script {})
+  Exec.register_once("flaky", Script { steps: [:sleep(10.5s)], code, ignores_signals: true })
+  Exec.killed_leftovers.answer_next(had_leftovers)
+  lidwatch_and(arguments, [], 10.25s, () => adopt([true], 600))
+}
 
+test "a job isn't retried beside a new orphan if its end may be its tracker's" {
+  if each(false, true) { Exec.wait.answer_next(:killed(each(4, 6, 7, 9, 11))) }
+  code = lidwatch_leaving_a_process("--retry 2 flaky", each(101, 102), had_leftovers: false)
   expect code == 126 and Exec.calls.size == 1
+}
+
+test "a job isn't retried beside a process that it left" {
+  expect lidwatch_leaving_a_process("--retry 2 flaky") == 126 and Exec.calls.size == 1
 }
 
 test "a signal ends the retries, even of a job that fails at once" {
@@ -421,12 +431,20 @@ test "the job is started again just when no process that may be an earlier copy'
   expect printed().contains("the job left processes running: {named.join(", ")}\n")
 }
 
+test "what passes to lidwatch as the tracker dies is never taken for a stranger" {
+  Exec.register("flaky", Script { steps: [:sleep(1.5s)], code: 3 })
+  Exec.killed_leftovers.answer_next(true)
+  Exec.has_ended.answer_next(true)
+  code = lidwatch_and("--retry 1 flaky", [], 0.5s, () => adopt([true], 600))
+  expect code == 126 and Exec.calls.size == 1
+}
+
 test "the job isn't started again if its processes can't be looked for" {
   if each(false, true) {
     Exec.adopt_orphans.answer_next(:failed(:unsupported))
   } else {
     Exec.adopted.answer_next(:ok([]))
-    Exec.adopted.answer_next(:failed(:unsupported))
+    for _ in 0..100 { Exec.adopted.answer_next(:failed(:unsupported)) }
   }
 
   expect lidwatch("--awake 1m=restart maps") == 126 and Exec.calls.size == 1
@@ -815,14 +833,10 @@ fn list_process(
 }
 
 test "a run isn't carried on beside a process that its last copy left, until that has gone" {
-  code = lidwatch_and("--resume run --awake 10s=restart maps", [], 5s, () => {
-    Exec.orphans.push(Orphan { pid: 600, is_running: true, ignores_signals: true })
-  })
-
+  arguments = "--resume run --awake 10s=restart flaky"
+  code = lidwatch_leaving_a_process(arguments)
   list_process(600)
-  for _ in 0..2 {
-    expect lidwatch("--resume run --awake 10s=restart maps") == 126
-  }
+  for _ in 0..2 { expect lidwatch(arguments) == 126 }
 
   expect code == 126 and Exec.calls.size == 1
   expect printed().ends_with("the job left processes running: 600\n")
@@ -833,7 +847,7 @@ test "a run isn't carried on beside a process that its last copy left, until tha
     else => boot()
   }
 
-  expect lidwatch("--resume run --awake 10s=restart maps") == 0 and start_numbers() == ["1", "2"]
+  expect lidwatch(arguments) == 0 and start_numbers() == ["1", "2"]
 }
 
 // Leaves a record in which the job's first process is 700, and its tracker is 699.

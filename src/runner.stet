@@ -101,7 +101,7 @@ pub fn Runner.resume(plan: Plan, take saved: Record, recording: Recording) -> Ru
   supervisor.carry_on(now, has_booted, plan.job.grace, plan.retries)
   var foregone = supervisor.final_outcome(), traces = Traces { file }
   if not left.is_empty() {
-    pids = left.filter(pid => pid != earlier.tracker?.pid)
+    pids = left.filter(pid => pid != earlier.tracker)
     if not pids.is_empty() { supervisor.note(:survived(pids)) }
     traces = earlier
     traces.add(pids)
@@ -144,16 +144,16 @@ fn Runner.run_copies(edit self, signals: sockets.SignalQueue) -> Outcome {
       and last Supervisor.decide returned :start_again
       and not (last Lookout.survivors returned some([])))
 
-  lookout = Lookout.new()
+  var lookout = Lookout.new()
   loop {
     number = @supervisor.journal.count(entry => entry.event is :started) + 1
     file = @recording.map(_ => copy @traces.file)
     child = @plan.job.start(number, file) catch StartFailure(cause) { return :not_started(cause) }
     @supervisor.note(:started)
     @traces.begin(Exec.pid(child))
-    ending = @follow(child, signals)
+    (ending, is_clean) = @follow(child, signals, edit lookout)
 
-    left = lookout.survivors()
+    left = lookout.survivors(is_clean)
     @traces.end(left)
     if left is some(pids) and not pids.is_empty() { @supervisor.note(:survived(pids)) }
 
@@ -166,8 +166,16 @@ fn Runner.run_copies(edit self, signals: sockets.SignalQueue) -> Outcome {
   }
 }
 
-// Follows one copy of the job until it has ended. Returns none if it's to be started again.
-fn Runner.follow(edit self, child: exec.Child, signals: sockets.SignalQueue) -> Outcome? {
+// Follows one copy of the job until it has ended. Returns how the run ends, or none if the job is
+// to be started again, and whether this copy's end was clean.
+fn Runner.follow(
+  edit self,
+  child: exec.Child,
+  signals: sockets.SignalQueue,
+  edit lookout: Lookout,
+) -> (Outcome?, Bool) {
+  claim last job.wait_for_end returned seen and seen is some(exit) and result.1 == exit.is_clean()
+
   // A disk or a reader that stalled would hold up the limits.
   claim never uses files
   claim never uses Stdout
@@ -244,6 +252,8 @@ fn Runner.follow(edit self, child: exec.Child, signals: sockets.SignalQueue) -> 
     if exit is not none and received is none { received = signals.next(wait: 0s) }
     interrupt = if received is some(:tstp) { none } else { received }
     had_leftovers = exit?.had_leftovers else false
+    is_clean = exit?.is_clean() else false
+    if exit is none { lookout.watch(child) }
 
     // The clocks are read after the wait, so that the order takes in any sleep during it.
     look = Look { now: clocks.read(), ended: exit?.end, had_leftovers, interrupt }
@@ -258,8 +268,8 @@ fn Runner.follow(edit self, child: exec.Child, signals: sockets.SignalQueue) -> 
         _ = Exec.signal(child, :cont, true)
       }
       :kill => @send(child, :kill, to_group: true)
-      :start_again => return none
-      :finish(ending) => return ending
+      :start_again => return (none, is_clean)
+      :finish(ending) => return (ending, is_clean)
     }
   }
 }

@@ -65,6 +65,12 @@ expect_no_text err 'the job left'
 expect_exit 0 --awake 1s=restart sh -c '[ $LIDWATCH_START = 2 ] || sleep 60'
 expect_no_text err 'the job left'
 
+# That holds even if the job has to be killed, or leaves helpers that have to be ended.
+expect_exit 0 --awake 2s=restart --grace 1s sh -c 'trap "" TERM; [ $LIDWATCH_START = 2 ] || sleep 60'
+expect_no_text err 'the job left'
+expect_exit 0 --retry 1 --grace 3s sh -c '[ $LIDWATCH_START = 2 ] || { sleep 60 & exit 1; }'
+expect_no_text err 'processes running'
+
 # No signal reaches the job, as if it had become another user through sudo.
 use_strace -e trace=kill,pidfd_send_signal -e inject=kill,pidfd_send_signal:error=EPERM
 expect_no_second_copy exit
