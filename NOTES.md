@@ -1,7 +1,10 @@
 # Notes
 
 ## Open questions
-There are none.
+- **May the job get an extra open file, and FILE a lock file beside it?** For now, no. So rule 6
+  has a gap: a process that has dropped `LIDWATCH_RESUME`, as under `env -i`, can be missed if
+  lidwatch is killed between a start and its save. A lock that the job's tracker held would close
+  that. README.md has the details, under "What's only tested".
 
 ## Rules that must always hold
 1. Sleep never uses up my awake-time allowance, nor the time that my job, or any process that it

@@ -36,8 +36,9 @@ strongest action is taken. From weakest to strongest:
 | `stop` | Sends SIGTERM, and SIGKILL after 10s of awake time, or `--grace LENGTH`. |
 
 The job's output passes through. Its input is empty, since a restart couldn't replay it, so write
-`sh -c './make-maps < fields'` to give it some. It finds in `LIDWATCH_START` which start of the run
-this is, from 1 and counting restarts and retries, so that it can pick up its own work.
+`sh -c 'exec ./make-maps < fields'` to give it some. Without `exec`, a refresh would go to the shell
+and kill it. The job finds in `LIDWATCH_START` which start of the run this is, from 1 and counting
+restarts and retries, so that it can pick up its own work.
 
 When the job's first process ends by itself, whether or not it failed, its helpers get the length of
 `--grace`, in awake time, to finish undisturbed. The job ends as soon as they have. Any that are
@@ -57,9 +58,9 @@ couldn't be run or safely started again, and 127 if it wasn't found.
     out/lidwatch --retry 3 --awake 4h ./make-maps north
 
 With `--retry N`, a job that exits with a code other than 0, or dies of a signal, is started again
-at once, up to N times in a run. N is from 0 to 100, and is 0 by default. With no retries left, the
-run ends with the last start's code. The limits go on counting, and the report has a row for each
-retry, such as "the job failed: retry 1 of 3".
+as soon as its helpers have gone, up to N times in a run. N is from 0 to 100, and is 0 by default.
+With no retries left, the run ends with the last start's code. The limits go on counting, and the
+report has a row for each retry, such as "the job failed: retry 1 of 3".
 
 A job that couldn't be started isn't retried, nor is one that fails once a stop has come due or
 lidwatch has received a signal. A restart that a limit or a sleep rule calls for uses no retry.
@@ -189,7 +190,7 @@ For any readings of the clocks, it's proved of lidwatch's decisions that:
 - A job that ended before it was asked to quit keeps its own exit code, unless it's to be restarted
   or retried, or lidwatch has received a signal. If a job was stopped, the result names the last
   signal that lidwatch saw before it ended or, if there was none, the rule that stopped it.
-- If helpers were reported to have been ended, the run never succeeds without a row that says so.
+- If the runtime says that it had to end helpers, the run never succeeds without a row for that.
 - A retry is granted exactly when the job has failed by itself, a retry is left, and no restart,
   stop or signal came with its end. Nothing else uses one up.
 - Carrying a run on gives back no retry that was saved as used. A power cut does give back those
@@ -211,7 +212,8 @@ It's proved of the code around those decisions that:
   and sends no other itself but a SIGCONT when the job is asked to quit.
 - The job is only restarted or retried once its last copy is reported to have ended and a search has
   then found none of its processes, and never after a stop. If the search finds one, or fails, the
-  run ends there, even if a retry was granted.
+  run ends there, even if a retry was granted. The search takes the runtime's word for it that a
+  copy that didn't end badly has left none.
 - A record reads back just as it was written. The job is never started if the record that was read
   is finished, or if a stop came due in the time off. Once FILE has been found unfit, nothing is
   saved.

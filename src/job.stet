@@ -39,8 +39,7 @@ pub fn Job.start(self, number: Int, record: Text?) -> exec.Child {
 pub data Exit { end: JobEnd, had_leftovers: Bool }
 
 // Whether the tracker saw every one of the job's processes go. If it's killed or crashes, its own
-// end is given as the job's. The signals are SIGKILL and those of a crash, and the codes are
-// Stet's.
+// end is given as the job's: SIGKILL, a fault's signal, or Stet's code for a panic or no memory.
 pub fn Exit.is_clean(self) -> Bool {
   not @had_leftovers and @end is not :killed(4..=9 | 11 | 31) | :exited(101 | 102)
 }

@@ -20,7 +20,7 @@ pub data Options {
   after_sleep: List<SleepRule>,  // what to do after a sleep at least this long, such as 30m=restart
   retry: Retries = 0,  // start a job that fails again, up to this many times in a run
   refresh_signal: RefreshSignal = :hup,  // the signal that refreshes the job
-  grace: Length = 10s,  // the awake time that the job has to quit before it's killed
+  grace: Length = 10s,  // the awake time for the job to quit, and for its helpers to finish
   report: cli.File?,  // keep the report in this file, and don't print it
   resume: cli.File?,  // keep the run in this file, and carry it on if it was cut off
   program: cli.Setting,
