@@ -1,11 +1,5 @@
 # Notes
 
-## Open questions
-- **May the job get an extra open file, and FILE a lock file beside it?** For now, no. So rule 6
-  has a gap: a process that has dropped `LIDWATCH_RESUME`, as under `env -i`, can be missed if
-  lidwatch is killed between a start and its save. A lock that the job's tracker held would close
-  that. README.md has the details, under "What's only tested".
-
 ## Rules that must always hold
 1. Sleep never uses up my awake-time allowance, nor the time that my job, or any process that it
    leaves behind, is given to finish or to quit.
@@ -14,12 +8,12 @@
 3. When several limits pass during one sleep, only the strongest action is taken.
 4. The awake stretches, the gaps and the times off in the report cover the run, without overlap.
 5. A limit that has passed is never missed, and never acts twice.
-6. Two copies of my job never run at once, however soon a run is carried on, and a job that's been
-   stopped is never started again.
-7. However often a run is cut off and carried on, no saved awake time is given back, and time off
+6. Two copies of my job never run at once, however soon a run is carried on, and however many
+   lidwatches are given its `--resume` FILE. This has a known gap, which README.md gives under
+   "What's only tested". It stays, since the job gets no extra open file, and FILE no lock file.
+7. A job that's been stopped is never started again, and nor is that of a run saved as finished.
+8. However often a run is cut off and carried on, no saved awake time is given back, and time off
    uses none of my awake allowance.
-8. A run saved as finished never starts its job again, and one `--resume` FILE never has two copies
-   running.
 9. A run never gets more retries than I allowed, and carrying it on gives back none that was saved
    as used.
 10. When a run succeeds, either my job's helpers finished or the report says that they were ended.
