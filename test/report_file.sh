@@ -12,6 +12,13 @@ expect_text err job.sh
 expect_exit 0 sh job.sh
 expect_output mapped
 
+# An earlier report is replaced.
+printf 'Job:     maps south\nResult:  the job exited with code 3\n' > night.txt
+expect_exit 0 --report night.txt echo mapped
+expect_output mapped
+expect_exit 0 head -n 2 night.txt
+expect_output 'Job:     echo mapped\nResult:  the job exited with code 0'
+
 # A file is kept under any name, even one that passes through /dev.
 ln -s job.sh link
 ln job.sh twin

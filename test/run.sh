@@ -11,6 +11,8 @@ expect_gone() {
 echo unread | expect_exit 3 sh -c 'echo "got [$(cat)]"; echo trouble >&2; exit 3'
 expect_text out 'got []'
 expect_text err trouble
+echo 'north pasture' | expect_exit 0 sh -c 'cat; echo end'
+expect_output end
 expect_exit 137 sh -c 'kill -KILL $$'
 expect_exit 127 ./absent
 expect_exit 126 ./out
@@ -81,6 +83,11 @@ expect_text report "the run wasn't over"
 # A calendar limit passes by the real calendar.
 expect_exit 124 --calendar "$(date -u -d '3 seconds' +%FT%TZ)" sleep 60
 expect_text err 'stopped, because the calendar limit'
+
+# One that has already passed starts nothing.
+expect_exit 125 --calendar 2001-01-08T06:00:00+08:00 echo started
+expect_output ''
+expect_text err passed
 
 # A report that's lost to a full disk is a failure, but not one that its reader didn't wait for.
 code=0
