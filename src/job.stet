@@ -2,7 +2,7 @@
 import exec
 import tasks
 import ./outcome { JobEnd, StartFailure }
-import ./survivors
+import ./survivors/traces { resume_variable }
 
 // `grace` is how long the job's processes have to quit, between SIGTERM and SIGKILL. Its helpers
 // have as long to finish before that, if its first process ends by itself.
@@ -12,7 +12,7 @@ pub data Job { program: Text, arguments: List<Text>, grace: Duration }
 pub fn Job.start(self, number: Int, record: Text?) -> exec.Child {
   var env: List<exec.Variable> = [exec.Variable { name: "LIDWATCH_START", value: "{number}" }]
   if record is some(path) {
-    env.push(exec.Variable { name: survivors.mark, value: path })
+    env.push(exec.Variable { name: resume_variable, value: path })
   }
 
   options = exec.Start {
@@ -21,7 +21,7 @@ pub fn Job.start(self, number: Int, record: Text?) -> exec.Child {
     input: :discard,
     output: :inherit,
     error: :inherit,
-    // A tree has ended only once all of its processes have, but for those in survivors.stet.
+    // A tree has ended only once all of its processes have, but for any survivors.
     group: :tree(@grace),
     ends_group: :after(@grace),
   }

@@ -13,7 +13,8 @@ import ./clocks
 import ./job
 import ./report_file
 import ./supervisor
-import ./survivors
+import ./survivors/lookout { Lookout }
+import ./survivors/traces
 import ./options { Options }
 import ./outcome { own_failure_code }
 import ./record_file { Holder, RecordLock }
@@ -27,7 +28,7 @@ claim before job.Job.start {
 }
 
 claim before job.Job.start {
-  after job.wait_for_end returned some(_) { last survivors.Lookout.survivors returned some([]) }
+  after job.wait_for_end returned some(_) { last Lookout.survivors returned some([]) }
 }
 
 claim before job.Job.start { supervisor.Supervisor.decide never returned :finish(_) }
@@ -46,7 +47,7 @@ claim before job.Job.start {
 }
 
 claim before job.Job.start {
-  every survivors.outlasting returned left { left.is_empty() }
+  every traces.outlasting returned left { left.is_empty() }
 }
 
 // A run that's in the file is never begun afresh, and a file that's refused starts and saves

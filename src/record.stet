@@ -2,7 +2,7 @@
 import bytes { Bytes }
 import crc
 import ./supervisor { Supervisor }
-import ./survivors { Traces }
+import ./survivors/traces { Traces }
 import ./terms { Terms }
 
 // `boot` names the boot in which the supervisor's clocks were read, and the traces left.

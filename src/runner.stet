@@ -14,7 +14,8 @@ import ./record_file
 import ./report { Report }
 import ./rules { Retries, Rule }
 import ./supervisor { Look, Supervisor }
-import ./survivors { Lookout, Traces }
+import ./survivors/lookout { Lookout }
+import ./survivors/traces { Traces, outlasting }
 import ./terms { Terms }
 
 pub data Plan {
@@ -94,7 +95,7 @@ pub fn Runner.resume(plan: Plan, take saved: Record, recording: Recording) -> Ru
   file = io.real_path(recording.path)
   is_same_boot = saved.boot == recording.boot
   earlier = if is_same_boot and saved.traces.file == file { saved.traces } else { Traces { file } }
-  left = survivors.outlasting(earlier)
+  left = outlasting(earlier)
 
   now = clocks.read()
   has_booted = not (is_same_boot and now.follows(supervisor.timeline.latest))
