@@ -34,19 +34,13 @@ pub fn Job.start(self, number: Int, record: Text?) -> exec.Child {
   }
 }
 
-// `end` is that of the job's first process. With `had_leftovers`, some of its processes had to be
+// `end` is that of the job's first process. It `was_forced` if any of the job's processes had to be
 // ended by Stet's runtime, or killed.
-pub data Exit { end: JobEnd, had_leftovers: Bool }
-
-// Whether the tracker saw every one of the job's processes go. If it's killed or crashes, its own
-// end is given as the job's: SIGKILL, a fault's signal, or Stet's code for a panic or no memory.
-pub fn Exit.is_clean(self) -> Bool {
-  not @had_leftovers and @end is not :killed(4..=9 | 11 | 31) | :exited(101 | 102)
-}
+pub data Exit { end: JobEnd, was_forced: Bool }
 
 // Returns none if the wait was canceled while the job was still running.
 pub fn wait_for_end(child: exec.Child) -> Exit? {
-  claim last exec.wait_and_kill_leftovers returned told and told == result?.had_leftovers
+  claim last exec.wait_and_kill_leftovers returned told and told == result?.was_forced
   claim if result is some(exit) {
     last exec.wait_for_end returned seen and match exit.end {
       :exited(code) => seen is :exited(number) and number == code
@@ -54,12 +48,12 @@ pub fn wait_for_end(child: exec.Child) -> Exit? {
     }
   }
 
-  had_leftovers = try exec.wait_and_kill_leftovers(child)
+  was_forced = try exec.wait_and_kill_leftovers(child)
   end: JobEnd = match tasks.uncanceled(forever, () => exec.wait_for_end(child)) {
     :exited(code) => :exited(u8(code))
     :killed(signal) => :killed(signal)
     :timed_out | :gone => panic("the job has ended, and its end is only collected once")
   }
 
-  Exit { end, had_leftovers }
+  Exit { end, was_forced }
 }

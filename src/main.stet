@@ -14,7 +14,7 @@ import ./job
 import ./report_file
 import ./supervisor
 import ./survivors/lookout { Lookout }
-import ./survivors/traces
+import ./survivors/traces { Traces }
 import ./options { Options }
 import ./outcome { own_failure_code }
 import ./record_file { Holder, RecordLock }
@@ -28,7 +28,7 @@ claim before job.Job.start {
 }
 
 claim before job.Job.start {
-  after job.wait_for_end returned some(_) { last Lookout.survivors returned some([]) }
+  after job.wait_for_end returned some(_) { last Lookout.search returned :all_gone }
 }
 
 claim before job.Job.start { supervisor.Supervisor.decide never returned :finish(_) }
@@ -47,7 +47,7 @@ claim before job.Job.start {
 }
 
 claim before job.Job.start {
-  every traces.outlasting returned left { left.is_empty() }
+  every Traces.outlasting returned running { running.is_empty() }
 }
 
 // A run that's in the file is never begun afresh, and a file that's refused starts and saves

@@ -223,17 +223,17 @@ test "a job that couldn't be started isn't retried" {
 }
 
 // The job "flaky" fails after 10.5s, and process 600 passes to lidwatch just before that's seen.
-fn lidwatch_leaving_a_process(arguments: Str, code: Int = 3, had_leftovers: Bool = true) -> u8 {
+fn lidwatch_leaving_a_process(arguments: Str, code: Int = 3, was_forced: Bool = true) -> u8 {
   sim.set_max_delay(0ms)
   Exec.register("flaky", Script {})
   Exec.register_once("flaky", Script { steps: [:sleep(10.5s)], code, ignores_signals: true })
-  Exec.killed_leftovers.answer_next(had_leftovers)
+  Exec.killed_leftovers.answer_next(was_forced)
   lidwatch_and(arguments, [], 10.25s, () => adopt([true], 600))
 }
 
 test "a job isn't retried beside a new orphan if its end may be its tracker's" {
   if each(false, true) { Exec.wait.answer_next(:killed(each(4, 6, 7, 9, 11))) }
-  code = lidwatch_leaving_a_process("--retry 2 flaky", each(101, 102), had_leftovers: false)
+  code = lidwatch_leaving_a_process("--retry 2 flaky", each(101, 102), was_forced: false)
   expect code == 126 and Exec.calls.size == 1
 }
 
@@ -385,8 +385,8 @@ fn lidwatch_and(
 type FewProcesses = List<Bool> where it.size <= 3
 
 // What passes to lidwatch while one copy of the job runs. Those that come `early` can only be
-// strangers, and so can those that come `late`, with its end, unless it `had_leftovers`.
-data Adoptions { early: FewProcesses, late: FewProcesses, had_leftovers: Bool }
+// strangers, and so can those that come `late`, with its end, unless that `was_forced`.
+data Adoptions { early: FewProcesses, late: FewProcesses, was_forced: Bool }
 
 fn adopt(processes: [Bool], first_pid: Int) {
   for at, is_running in processes {
@@ -403,7 +403,7 @@ test "the job is started again just when no process that may be an earlier copy'
   sim.set_max_delay(0ms)
   adopt(inherited, 500)
   Exec.register("job", Script { steps: [:sleep(10.5s)], code: 3, ignores_signals: true })
-  for each_copy in copies { Exec.killed_leftovers.answer_next(each_copy.had_leftovers) }
+  for each_copy in copies { Exec.killed_leftovers.answer_next(each_copy.was_forced) }
   (options, last_code) = if is_restarted {
     ("--awake 10s=restart --awake 20.5s=restart --awake 31s=restart --awake 41.5s", 124)
   } else {
@@ -420,7 +420,7 @@ test "the job is started again just when no process that may be an earlier copy'
     }
   })
 
-  at = copies.find_where(each_copy => each_copy.had_leftovers and each_copy.late.has(true)) else {
+  at = copies.find_where(each_copy => each_copy.was_forced and each_copy.late.has(true)) else {
     expect (code, Exec.calls.size) == (last_code, 4) and not printed().contains("processes running")
     return
   }

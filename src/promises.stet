@@ -141,7 +141,7 @@ pub fn no_job_is_retried_too_often(take supervisor: Supervisor, looks: [Look]) -
 // A run never succeeds in silence if its helpers had to be ended, even if a signal comes just then.
 pub fn no_success_hides_ended_helpers(take supervisor: Supervisor, look: Look) -> Bool {
   require look.now.follows(supervisor.timeline.latest) and supervisor.final_outcome() is none
-  require look.had_leftovers
+  require look.was_forced
   claim result
 
   order = supervisor.decide(look)

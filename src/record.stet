@@ -6,7 +6,7 @@ import ./survivors/traces { Traces }
 import ./terms { Terms }
 
 // `boot` names the boot in which the supervisor's clocks were read, and the traces left.
-pub data Record { terms: Terms, boot: Text, supervisor: Supervisor, traces: Traces = Traces {} }
+pub data Record { terms: Terms, boot: Text, supervisor: Supervisor, traces: Traces = Traces.new() }
 
 Record is Bytes { is_saved = true }
 

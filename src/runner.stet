@@ -7,15 +7,15 @@ import unix
 import zone { Zone }
 import ./clocks
 import ./drafts { Drafts, Mark, Tray }
-import ./job { Job }
+import ./job { Exit, Job }
 import ./outcome { Outcome, StartFailure }
 import ./record { Record }
 import ./record_file
 import ./report { Report }
 import ./rules { Retries, Rule }
-import ./supervisor { Look, Supervisor }
+import ./supervisor { Look, Order, Supervisor }
 import ./survivors/lookout { Lookout }
-import ./survivors/traces { Traces, outlasting }
+import ./survivors/traces { Traces }
 import ./terms { Terms }
 
 pub data Plan {
@@ -32,14 +32,14 @@ pub data Recording { path: Path, terms: Terms, boot: Text }
 // Ctrl-Z is caught only to be ignored. It would pause lidwatch and leave the job without limits.
 pub const caught_signals: List<unix.SignalKind> = [:int, :term, :hup, :quit, :tstp]
 
-const still_running = "its last copy is still running"
-
 pub type Runner {
   pub readonly plan: Plan,
   supervisor: Supervisor,
   recording: Recording?,
   drafted: Mark,
-  traces: Traces = Traces {},
+  traces: Traces = Traces.new(),
+  // That of the record, once it has been saved.
+  real_path: Text? = none,
   // How the run ends, if the job isn't to be started at all.
   pub readonly foregone: Outcome? = none,
 }
@@ -92,23 +92,15 @@ pub fn Runner.resume(plan: Plan, take saved: Record, recording: Recording) -> Ru
     }
   }
 
-  file = io.real_path(recording.path)
   is_same_boot = saved.boot == recording.boot
-  earlier = if is_same_boot and saved.traces.file == file { saved.traces } else { Traces { file } }
-  left = outlasting(earlier)
+  var traces = take saved.traces
+  found = traces.search(io.real_path(recording.path), is_same_boot)
 
   now = clocks.read()
   has_booted = not (is_same_boot and now.follows(supervisor.timeline.latest))
   supervisor.carry_on(now, has_booted, plan.job.grace, plan.retries)
-  var foregone = supervisor.final_outcome(), traces = Traces { file }
-  if not left.is_empty() {
-    pids = left.filter(pid => pid != earlier.tracker)
-    if not pids.is_empty() { supervisor.note(:survived(pids)) }
-    traces = earlier
-    traces.add(pids)
-    foregone = foregone else :not_started(:refused(still_running))
-  }
-
+  if found.event() is some(event) { supervisor.note(event) }
+  foregone = supervisor.final_outcome() else found.refusal()
   Runner { plan, drafted: Mark.of(supervisor), supervisor, recording, traces, foregone }
 }
 
@@ -143,39 +135,41 @@ fn Runner.run_copies(edit self, signals: sockets.SignalQueue) -> Outcome {
     or (last Supervisor.decide returned order and order == :finish(result))
     or (result is :not_started(_)
       and last Supervisor.decide returned :start_again
-      and not (last Lookout.survivors returned some([])))
+      and not (last Lookout.search returned :all_gone))
+
+  claim before Lookout.search(_, exit) { last job.wait_for_end returned seen and seen == exit }
 
   var lookout = Lookout.new()
   loop {
     number = @supervisor.journal.count(entry => entry.event is :started) + 1
-    file = @recording.map(_ => copy @traces.file)
-    child = @plan.job.start(number, file) catch StartFailure(cause) { return :not_started(cause) }
-    @supervisor.note(:started)
-    @traces.begin(Exec.pid(child))
-    (ending, is_clean) = @follow(child, signals, edit lookout)
-
-    left = lookout.survivors(is_clean)
-    @traces.end(left)
-    if left is some(pids) and not pids.is_empty() { @supervisor.note(:survived(pids)) }
-
-    if ending is some(reached) { return reached }
-    match left {
-      some([]) => {}
-      some(_) => return :not_started(:refused(still_running))
-      none => return :not_started(:refused("its last copy may still be running"))
+    child = @plan.job.start(number, @real_path) catch StartFailure(cause) {
+      return :not_started(cause)
     }
+
+    @supervisor.note(:started)
+    if @real_path is some(path) { @traces = Traces.of_new_copy(Exec.pid(child), path) }
+    ended = @follow(child, signals, edit lookout)
+
+    found = lookout.search(ended.exit)
+    @traces.note_the_end(found)
+    if found.event() is some(event) { @supervisor.note(event) }
+
+    if ended.order is :finish(ending) { return ending }
+    if found.refusal() is some(ending) { return ending }
   }
 }
 
-// Follows one copy of the job until it has ended. Returns how the run ends, or none if the job is
-// to be started again, and whether this copy's end was clean.
+// How one copy of the job ended, and the order that followed: to finish, or to start again.
+data CopyEnd { exit: Exit, order: Order }
+
+// Follows one copy of the job until it has ended.
 fn Runner.follow(
   edit self,
   child: exec.Child,
   signals: sockets.SignalQueue,
   edit lookout: Lookout,
-) -> (Outcome?, Bool) {
-  claim last job.wait_for_end returned seen and seen is some(exit) and result.1 == exit.is_clean()
+) -> CopyEnd {
+  claim last job.wait_for_end returned seen and seen == result.exit
 
   // A disk or a reader that stalled would hold up the limits.
   claim never uses files
@@ -195,7 +189,7 @@ fn Runner.follow(
     (last clocks.read returned now and look.now == now)
       and (last job.wait_for_end returned seen
         and look.ended == seen?.end
-        and look.had_leftovers == (seen?.had_leftovers == true))
+        and look.was_forced == (seen?.was_forced == true))
   }
 
   claim before Supervisor.decide(_, look) {
@@ -252,26 +246,32 @@ fn Runner.follow(
     // both, and shouldn't use up a retry.
     if exit is not none and received is none { received = signals.next(wait: 0s) }
     interrupt = if received is some(:tstp) { none } else { received }
-    had_leftovers = exit?.had_leftovers else false
-    is_clean = exit?.is_clean() else false
+    was_forced = exit?.was_forced else false
     if exit is none { lookout.watch(child) }
 
     // The clocks are read after the wait, so that the order takes in any sleep during it.
-    look = Look { now: clocks.read(), ended: exit?.end, had_leftovers, interrupt }
-    match @supervisor.decide(look) {
-      :wait => {}
-      // The job's helpers don't expect this signal, and most of them would die of it.
-      :refresh => @send(child, @plan.refresh_signal, to_group: false)
-      :ask_to_quit => {
-        @send(child, :term, to_group: true)
+    look = Look { now: clocks.read(), ended: exit?.end, was_forced, interrupt }
+    order = @supervisor.decide(look)
+    if exit is some(seen) { return CopyEnd { exit: seen, order } }
+    @carry_out(order, child)
+  }
+}
 
-        // A paused job couldn't act on SIGTERM. If this fails, so did that, which has been noted.
-        _ = Exec.signal(child, :cont, true)
-      }
-      :kill => @send(child, :kill, to_group: true)
-      :start_again => return (none, is_clean)
-      :finish(ending) => return (ending, is_clean)
+fn Runner.carry_out(edit self, order: Order, child: exec.Child) {
+  proved require order is not :start_again | :finish(_)
+
+  match order {
+    :wait => {}
+    // The job's helpers don't expect this signal, and most of them would die of it.
+    :refresh => @send(child, @plan.refresh_signal, to_group: false)
+    :ask_to_quit => {
+      @send(child, :term, to_group: true)
+
+      // A paused job couldn't act on SIGTERM. If this fails, so did that, which has been noted.
+      _ = Exec.signal(child, :cont, true)
     }
+    :kill => @send(child, :kill, to_group: true)
+    :start_again | :finish(_) => {}
   }
 }
 
@@ -332,7 +332,7 @@ pub fn Runner.save_before_starting(edit self) {
     fail e
   }
 
-  if @recording is some(recording) { @traces.file = io.real_path(recording.path) }
+  if @recording is some(recording) { @real_path = io.real_path(recording.path) }
   @save_report(none) catch e {
     @save_record()
     fail e

@@ -14,12 +14,12 @@ import ./timeline { Timeline }
 // often.
 const look_every = 1s
 
-// What was seen in one look: the clocks, the job's end if it has just ended, whether any of its
-// processes had to be ended for that, and any signal that asks lidwatch to stop.
+// What was seen in one look: the clocks, the job's end if it has just ended, whether that
+// `was_forced` on any of its processes, and any signal that asks lidwatch to stop.
 pub data Look {
   now: Reading,
   ended: JobEnd? = none,
-  had_leftovers: Bool = false,
+  was_forced: Bool = false,
   interrupt: unix.SignalKind? = none,
 }
 
@@ -136,7 +136,7 @@ spec fn Supervisor.events_of(
   }
 
   interrupted: [Event] = if look.interrupt is some(signal) { [:interrupted(signal)] } else { [] }
-  helpers: [Event] = if look.had_leftovers and @job is :running { [:ended_helpers] } else { [] }
+  helpers: [Event] = if look.was_forced and @job is :running { [:ended_helpers] } else { [] }
   ended: [Event] = if look.ended is some(end) { [:ended(end)] } else { [] }
   corrected + due.map(rule => event_of(rule, in_effect)) + interrupted + helpers + ended
 }
@@ -191,7 +191,7 @@ fn Supervisor.note_what_was_seen(
   }
 
   if look.interrupt is some(signal) { @note(:interrupted(signal)) }
-  if look.had_leftovers and @job is :running { @note(:ended_helpers) }
+  if look.was_forced and @job is :running { @note(:ended_helpers) }
   if look.ended is some(end) { @note(:ended(end)) }
 }
 

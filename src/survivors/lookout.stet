@@ -2,6 +2,10 @@
 // process that it can't kill, and loses them all if the process that tracks them is killed. Either
 // way they become lidwatch's own children.
 import exec
+import unix
+import ../job { Exit }
+import ../outcome { JobEnd }
+import ./finding { Finding }
 
 // `strangers` has the children that are known not to be the job's, such as the reader in
 // `2> >(tee log)`, or a daemon that it has left. They're never reaped, so their IDs aren't used
@@ -24,22 +28,42 @@ pub fn Lookout.watch(edit self, child: exec.Child) {
   }
 }
 
-// Returns the IDs of the processes that may be the job's, or none if there's no telling. After an
-// end that `is_clean`, none are.
-pub fn Lookout.survivors(edit self, is_clean: Bool) -> List<Int>? {
-  claim if result is some(found) {
+// Looks for the survivors of the copy that has just ended with `exit`.
+pub fn Lookout.search(edit self, exit: Exit) -> Finding {
+  claim if result is not :unknown {
     last Exec.adopted returned listed
       and listed is :ok(running)
       and old @strangers is some(others)
-      and found == running.filter(pid => not is_clean and not others.has(pid))
+      and (if result is :still_running(found) { found } else { [] })
+        == running.filter(pid => may_leave_survivors(exit) and not others.has(pid))
   }
 
-  strangers = try @strangers
-  running = try adopted()
-  if not is_clean { return running.filter(pid => not strangers.has(pid)) }
-  @strangers = running
-  []
+  strangers = @strangers else return :unknown
+  running = adopted() else return :unknown
+  if not may_leave_survivors(exit) {
+    @strangers = running
+    return :all_gone
+  }
+
+  survivors = running.filter(pid => not strangers.has(pid))
+  if survivors.is_empty() { :all_gone } else { :still_running(survivors) }
 }
+
+// After any other end, the tracker has seen every one of the job's processes go.
+fn may_leave_survivors(exit: Exit) -> Bool { exit.was_forced or may_be_the_trackers(exit.end) }
+
+// If the tracker is killed or crashes, its own end is given as the job's.
+fn may_be_the_trackers(end: JobEnd) -> Bool {
+  match end {
+    :killed(number) => unix.SignalKind.of_number(number)
+      is some(:kill | :ill | :trap | :abrt | :bus | :fpe | :segv | :sys)
+    :exited(code) => code == panic_code or code == out_of_memory_code
+  }
+}
+
+// Any Stet program exits with these, and the tracker is one.
+const panic_code = 101
+const out_of_memory_code = 102
 
 fn adopted() -> List<Int>? {
   if Exec.adopted() is :ok(pids) { pids } else { none }
