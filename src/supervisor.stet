@@ -1,6 +1,6 @@
 // Decides what to do with the job each time the clocks are read. It touches neither the clocks nor
 // the job, so its rules can be proved.
-part promises, resuming
+part choosing, promises, resuming
 
 import bytes { Bytes }
 import unix
@@ -195,23 +195,6 @@ fn Supervisor.note_what_was_seen(
   if look.ended is some(end) { @note(:ended(end)) }
 }
 
-fn Supervisor.has_a_retry_left(self) -> Bool { @retries_used < @retries_allowed }
-
-// Returns the action that's about to be taken or is under way, given the strongest that's `due`. A
-// retry ranks as a restart.
-fn Supervisor.prevailing_action(self, look: Look, due: [Rule], strongest: Action) -> Action {
-  if @verdict is not none or look.interrupt is not none { return :stop }
-  if @job is :running {
-    end = look.ended else return strongest
-
-    // Nothing more can be done to a job that has ended by itself, but to restart one that failed.
-    has_another_try = @has_a_retry_left() or due.any(rule => rule.action is :restart)
-    if end == :exited(0) or not has_another_try { return :carry_on }
-  }
-
-  if strongest is :stop { :stop } else { :restart }
-}
-
 spec fn Supervisor.progress_at(self, now: Reading) -> Progress {
   Progress { start: @timeline.first, previous: @timeline.latest, now }
 }
@@ -351,51 +334,31 @@ pub fn Supervisor.decide(edit self, look: Look) -> Order {
   progress = Progress { start: @timeline.first, previous: @timeline.latest, now: look.now }
   @timeline.advance(look.now)
   due = rules.take_due(edit @pending, progress)
-  chosen = rules.strongest(due)
-  action = chosen?.action else :carry_on
-  @note_what_was_seen(look, progress.previous, due, @prevailing_action(look, due, action))
+  strongest = rules.strongest(due)
+  action = strongest?.action else :carry_on
+  reason = @reason_to_stop(look, strongest)
+  choice = @choose(look, due, action, reason)
 
-  if @stop is none and action is :stop { @stop = chosen }
-
-  if look.ended is some(end) and @job is :running {
-    if look.interrupt is none {
-      // The job resumes before this look, and may fail at once because of the sleep.
-      if action is :restart and end != :exited(0) { return :start_again }
-      if action is not :stop and end != :exited(0) and @has_a_retry_left() {
-        @retries_used += 1
-        @note(:retried(@retries_used, @retries_allowed))
-        return :start_again
-      }
-
-      // A shutdown's SIGTERM may reach the job well before it reaches lidwatch.
-      if @stop is not none or not end.is_by_sigterm() { @own_end = end }
-      return :finish(:ended(end))
-    }
-
-    if end == :exited(0) { @own_end = end }
+  @note_what_was_seen(look, progress.previous, due, choice.in_effect)
+  if choice.uses_a_retry {
+    @retries_used += 1
+    @note(:retried(@retries_used, @retries_allowed))
   }
 
-  if look.interrupt is some(signal) {
-    @verdict = :interrupted(signal)
-  } else if @verdict is none and chosen is some(rule) and rule.action is :stop {
-    @verdict = :stopped(rule)
+  if @stop is none and action is :stop { @stop = strongest }
+  if @job is :running and look.ended is some(end) {
+    // A shutdown's SIGTERM may reach the job well before it reaches lidwatch.
+    is_last = choice.order is :finish(:ended(_)) and (@stop is not none or not end.is_by_sigterm())
+    if is_last or end == :exited(0) { @own_end = end }
   }
 
-  if look.ended is not none {
-    @job = :running
-    return if @verdict.take() is some(verdict) { :finish(verdict) } else { :start_again }
+  @verdict = if look.ended is none { reason } else { none }
+  match choice.order {
+    :wait | :refresh => {}
+    :ask_to_quit => @job = :quitting(look.now.running)
+    :kill => @job = :killed
+    :start_again | :finish(_) => @job = :running
   }
 
-  match @job {
-    :running if @verdict is not none or action is :restart => {
-      @job = :quitting(look.now.running)
-      :ask_to_quit
-    }
-    :running if action is :refresh => :refresh
-    :quitting(since) if look.now.running - since >= @grace => {
-      @job = :killed
-      :kill
-    }
-    :running | :quitting(_) | :killed => :wait
-  }
+  choice.order
 }
