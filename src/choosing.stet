@@ -10,7 +10,7 @@ data Choice { order: Order, in_effect: Action, uses_a_retry: Bool = false }
 // before any rule, and a stop that's under way before a new one.
 fn Supervisor.reason_to_stop(self, look: Look, strongest: Rule?) -> Outcome? {
   if look.interrupt is some(signal) { return :interrupted(signal) }
-  if @verdict is not none { return @verdict }
+  if @stopping_for is not none { return @stopping_for }
   if strongest is some(rule) and rule.action is :stop { :stopped(rule) } else { none }
 }
 

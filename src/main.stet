@@ -116,10 +116,9 @@ fn supervise(given: Options) -> u8 {
     if reached is :interrupted(signal) { received = signal }
 
     // Signals that came after the job's end are still in the queue.
-    if last_request(signals) is some(signal) {
-      received = signal
-      run.allow_for_a_late_signal()
-    }
+    late = last_request(signals)
+    received = late else received
+    run.settle(reached, was_signaled: late is not none)
 
     run.save_record() catch e { save_failure = e }
     run.save_report(reached) catch e { save_failure = e }

@@ -17,8 +17,8 @@ pub fn sleep_spends_no_allowance(take supervisor: Supervisor, now: Reading) -> B
 spec fn differ_only_in_dates(one: Supervisor, other: Supervisor) -> Bool {
   has_same_uptimes(one.timeline.first, other.timeline.first)
     and has_same_uptimes(one.timeline.latest, other.timeline.latest)
-    and (one.grace, one.job, one.verdict) == (other.grace, other.job, other.verdict)
-    and (one.stop, one.own_end) == (other.stop, other.own_end)
+    and (one.grace, one.job, one.stopping_for) == (other.grace, other.job, other.stopping_for)
+    and (one.final_stop, one.final_end) == (other.final_stop, other.final_end)
     and (one.retries_allowed, one.retries_used) == (other.retries_allowed, other.retries_used)
     and one.pending == other.pending
     and every rule in one.pending { rule.trigger is not :calendar(_) }
@@ -126,7 +126,7 @@ pub fn no_job_is_retried_too_often(take supervisor: Supervisor, looks: [Look]) -
 
   var starts = 0
   for look in looks {
-    invariant supervisor.job is :running or supervisor.verdict is not none
+    invariant supervisor.job is :running or supervisor.stopping_for is not none
     invariant supervisor.pending.all(rule => rule.action is not :restart)
     invariant supervisor.retries_used == (old supervisor).retries_used + starts
 
@@ -150,22 +150,63 @@ pub fn no_success_hides_ended_helpers(take supervisor: Supervisor, look: Look) -
   not has_succeeded or supervisor.journal.any(entry => entry.event is :ended_helpers)
 }
 
+// A look, and then the run's settling if that was the last. `is_signal_late` says whether a signal
+// came in between.
+fn Supervisor.decide_and_settle(edit self, look: Look, is_signal_late: Bool) -> Order {
+  require look.now.follows(@timeline.latest)
+
+  order = @decide(look)
+  if order is :finish(ending) { @settle(ending, is_signal_late) }
+  order
+}
+
+// The job's end only finishes the run if it was the job's own, and if a signal came with it or
+// after it, only if it's a success. An end by SIGTERM only does if a stop has come due.
+pub fn which_ends_finish_a_run(
+  edit supervisor: Supervisor,
+  look: Look,
+  is_signal_late: Bool,
+) -> Order {
+  require look.now.follows(supervisor.timeline.latest)
+  spec before = old supervisor
+  spec has_a_stop = before.final_stop is not none or before.is_called_for(:stop, look.now)
+  spec may_be_a_shutdown =
+    is_signal_late or (look.ended is some(:killed(15) | :exited(143)) and not has_a_stop)
+  spec has_succeeded = before.job is :running and look.ended == :exited(0)
+  claim supervisor.final_end
+    == if has_succeeded or (result is :finish(:ended(_)) and not may_be_a_shutdown) {
+      look.ended
+    } else {
+      before.final_end
+    }
+
+  supervisor.decide_and_settle(look, is_signal_late)
+}
+
 // However the job meets a shutdown, a run with no stop due is never finished with SIGTERM's code.
-pub fn no_shutdown_finishes_a_run(take supervisor: Supervisor, look: Look) -> Bool {
+pub fn no_shutdown_finishes_a_run(
+  take supervisor: Supervisor,
+  look: Look,
+  is_signal_late: Bool,
+) -> Bool {
   require look.now.follows(supervisor.timeline.latest) and supervisor.final_outcome() is none
   proved require not supervisor.is_called_for(:stop, look.now)
   claim result
 
-  _ = supervisor.decide(look)
+  _ = supervisor.decide_and_settle(look, is_signal_late)
   supervisor.final_outcome()?.exit_code() != 143
 }
 
-// No later look can reopen a finished run, so no later save can either.
-pub fn a_finished_run_stays_finished(take supervisor: Supervisor, look: Look) -> Bool {
+// No later look or signal can reopen a finished run, so no later save can either.
+pub fn a_finished_run_stays_finished(
+  take supervisor: Supervisor,
+  look: Look,
+  is_signal_late: Bool,
+) -> Bool {
   require look.now.follows(supervisor.timeline.latest) and supervisor.final_outcome() is not none
   claim result
 
-  _ = supervisor.decide(look)
+  _ = supervisor.decide_and_settle(look, is_signal_late)
   supervisor.final_outcome() is not none
 }
 

@@ -3,21 +3,30 @@ part of supervisor
 
 // Returns none if the run is unfinished, so that it could be carried on.
 pub fn Supervisor.final_outcome(self) -> Outcome? {
-  claim (result is none) == (@own_end is none and @stop is none)
-  claim if @own_end is some(end) { result == :ended(end) }
-  claim if @own_end is none and @stop is some(rule) { result == :stopped(rule) }
+  claim (result is none) == (@final_end is none and @final_stop is none)
+  claim if @final_end is some(end) { result == :ended(end) }
+  claim if @final_end is none and @final_stop is some(rule) { result == :stopped(rule) }
 
-  if @own_end is some(end) { return :ended(end) }
-  :stopped(try @stop)
+  if @final_end is some(end) { return :ended(end) }
+  :stopped(try @final_stop)
 }
 
-// Takes in a signal that came after the last look. A shutdown signals the job too, so one that has
-// just failed may have died of that.
-pub fn Supervisor.allow_for_a_late_signal(edit self) {
-  claim @own_end == if old @own_end == :exited(0) { old @own_end } else { none }
-  claim identical(self, Supervisor { ..old self, own_end: @own_end })
+// Call it once the run has come to its `ending`, just before the last save. If that's the job's
+// last failure, it finishes the run, unless a shutdown may have caused it. A shutdown signals both
+// lidwatch and the job, and may reach the job well before.
+pub fn Supervisor.settle(edit self, ending: Outcome, was_signaled: Bool) {
+  claim @final_end == match ending {
+    :ended(_) if was_signaled => old @final_end
+    :ended(:killed(15) | :exited(143)) if @final_stop is none => old @final_end
+    :ended(end) => some(end)
+    else => old @final_end
+  }
 
-  if @own_end != :exited(0) { @own_end = none }
+  claim identical(self, Supervisor { ..old self, final_end: @final_end })
+
+  :ended(end) = ending else return
+  may_be_a_shutdown = was_signaled or (end.is_by_sigterm() and @final_stop is none)
+  if not may_be_a_shutdown { @final_end = end }
 }
 
 // Whether the rule is due when the run is carried on at `now`. Time off adds nothing to the awake
@@ -45,7 +54,7 @@ pub fn Supervisor.carry_on(
   require @final_outcome() is none
   require has_booted or now.follows(@timeline.latest)
   claim @timeline.resumes(old @timeline, now, has_booted)
-  claim @job is :running and @verdict is none and @own_end is none and @grace == grace
+  claim @job is :running and @stopping_for is none and @final_end is none and @grace == grace
   claim @retries_allowed == retries and @retries_used == old @retries_used
 
   // The limits that have passed leave together, and the others stay as they were set.
@@ -53,7 +62,8 @@ pub fn Supervisor.carry_on(
   spec due = before.pending.filter(rule => before.passes_while_off(rule, now, has_booted))
   claim @pending
     == before.pending.filter(rule => not before.passes_while_off(rule, now, has_booted))
-  claim @stop == if due.any(rule => rule.action is :stop) { rules.strongest(due) } else { none }
+  claim @final_stop
+    == if due.any(rule => rule.action is :stop) { rules.strongest(due) } else { none }
 
   // After a boot there's no telling a correction from the time off.
   claim @journal
@@ -66,7 +76,7 @@ pub fn Supervisor.carry_on(
       ).map(event => @dated(event))
 
   previous = if has_booted { now } else { @timeline.latest }
-  @verdict = none
+  @stopping_for = none
   @job = :running
   @grace = grace
   @retries_allowed = retries
@@ -76,5 +86,5 @@ pub fn Supervisor.carry_on(
   chosen = rules.strongest(passed)
   action = chosen?.action else :carry_on
   @note_what_was_seen(Look { now }, previous, passed, action)
-  if action is :stop { @stop = chosen }
+  if action is :stop { @final_stop = chosen }
 }

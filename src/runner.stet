@@ -339,7 +339,9 @@ pub fn Runner.save_before_starting(edit self) {
   }
 }
 
-pub fn Runner.allow_for_a_late_signal(edit self) { @supervisor.allow_for_a_late_signal() }
+pub fn Runner.settle(edit self, ending: Outcome, was_signaled: Bool) {
+  @supervisor.settle(ending, was_signaled)
+}
 
 fn Runner.keep_files_current(edit self) {
   @note_failed_saves()

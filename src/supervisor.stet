@@ -35,18 +35,19 @@ pub type Supervisor {
   pending: List<Rule>,
   grace: Duration,
   job: JobState = :running,
-  // Why the run is ending. Without one, a job that's quitting will be started again.
-  verdict: Outcome? = none,
-  // Either of these finishes the run for good: the first stop that came due, and how the job ended
-  // by itself, if it isn't to be started again or carried on.
-  stop: Rule? = none,
-  own_end: JobEnd? = none,
+  // Why this lidwatch is ending the job. Without a reason, a job that's quitting will be started
+  // again. It's forgotten if the run is carried on.
+  stopping_for: Outcome? = none,
+  // Either of these finishes the run for good, and neither is ever taken back: the first stop that
+  // came due, and the job's own end if that's a success, or a failure that `settle` has accepted.
+  final_stop: Rule? = none,
+  final_end: JobEnd? = none,
   // More may have been used than are allowed now, if the run was carried on with fewer.
   retries_allowed: Retries = 0,
   pub readonly retries_used: Retries = 0,
 }
-  claim @verdict is none or @job is not :running
-  claim @verdict is none | some(:stopped(_) | :interrupted(_))
+  claim @stopping_for is none or @job is not :running
+  claim @stopping_for is none | some(:stopped(_) | :interrupted(_))
   claim journal.fits(@journal, @timeline.spans)
 
   // A retry is never given back, and never given beyond the number that's allowed.
@@ -54,7 +55,10 @@ pub type Supervisor {
     @retries_used == old @retries_used or old @retries_used < @retries_used <= @retries_allowed
   }
 
-pub Supervisor is Bytes
+// Records have these fields under their first names.
+pub Supervisor is Bytes {
+  stopping_for as "verdict", final_stop as "stop", final_end as "own_end"
+}
 
 pub fn Supervisor.new(
   start: Reading,
@@ -64,7 +68,7 @@ pub fn Supervisor.new(
 ) -> Supervisor {
   claim result.timeline.first == start and result.pending == all_rules and result.grace == grace
   claim result.timeline.latest == start and result.timeline.spans.size == 1
-  claim result.job is :running and result.verdict is none and result.journal.is_empty()
+  claim result.job is :running and result.stopping_for is none and result.journal.is_empty()
   claim result.final_outcome() is none
   claim result.retries_allowed == retries and result.retries_used == 0
 
@@ -153,7 +157,7 @@ spec fn Supervisor.action_in_effect(self, order: Order, denied_a_restart: Bool) 
     :finish(_) => :stop
     :start_again => :restart
     :refresh => :refresh
-    :wait | :ask_to_quit | :kill if @verdict is not none => :stop
+    :wait | :ask_to_quit | :kill if @stopping_for is not none => :stop
     :wait | :ask_to_quit | :kill => if @job is :running { :carry_on } else { :restart }
   }
 }
@@ -214,7 +218,7 @@ spec fn Supervisor.is_reason_to_end(self, reason: Outcome?, look: Look) -> Bool 
     return reason is some(:interrupted(named)) and named == signal
   }
 
-  if @verdict is not none { return reason == @verdict }
+  if @stopping_for is not none { return reason == @stopping_for }
   if not @is_called_for(:stop, look.now) { return reason is none }
   reason is some(:stopped(rule))
     and rule.action is :stop
@@ -245,17 +249,17 @@ pub fn Supervisor.decide(edit self, look: Look) -> Order {
   // A stop is final, even one that comes in the middle of a restart. Nothing else ends the run
   // early.
   claim if result is not :finish(_) {
-    (@verdict is not none) == (must_stop or before.verdict is not none)
+    (@stopping_for is not none) == (must_stop or before.stopping_for is not none)
   }
 
-  claim if must_stop or before.verdict is not none { result is not :start_again | :refresh }
+  claim if must_stop or before.stopping_for is not none { result is not :start_again | :refresh }
 
   // The run neither ends nor starts a second copy while the job is still there.
   claim (result is :start_again | :finish(_)) == (look.ended is not none)
   claim (result is :start_again)
     == (look.ended is not none
       and not must_stop
-      and before.verdict is none
+      and before.stopping_for is none
       and (before.job is not :running or (has_failed and (must_restart or may_retry))))
   claim if result is :start_again { @job is :running }
 
@@ -287,27 +291,19 @@ pub fn Supervisor.decide(edit self, look: Look) -> Order {
     }
   }
 
-  claim if result is not :finish(_) { before.is_reason_to_end(@verdict, look) }
+  claim if result is not :finish(_) { before.is_reason_to_end(@stopping_for, look) }
 
-  // A stop that has come due is never forgotten, whatever else happens. The job's end only finishes
-  // the run if it was the job's own, and if a signal came with it, only if it's a success. An end
-  // by SIGTERM only does if a stop has come due.
-  claim @stop
-    == if before.stop is none and before.is_called_for(:stop, look.now) {
+  // A stop that has come due is never forgotten, whatever else happens.
+  claim @final_stop
+    == if before.final_stop is none and before.is_called_for(:stop, look.now) {
       rules.strongest(before.due_at(look.now))
     } else {
-      before.stop
+      before.final_stop
     }
 
-  spec has_a_stop = before.stop is not none or before.is_called_for(:stop, look.now)
-  spec may_be_a_shutdown = look.ended is some(:killed(15) | :exited(143)) and not has_a_stop
+  // A success finishes the run too, even if a signal comes with it. A failure waits for `settle`.
   spec has_succeeded = before.job is :running and look.ended == :exited(0)
-  claim @own_end
-    == if has_succeeded or (result is :finish(:ended(_)) and not may_be_a_shutdown) {
-      look.ended
-    } else {
-      before.own_end
-    }
+  claim @final_end == if has_succeeded { look.ended } else { before.final_end }
 
   // Whatever the order, the timeline gains the time since the last look, with any sleep as a gap.
   claim @timeline.extends(before.timeline, look.now)
@@ -345,14 +341,9 @@ pub fn Supervisor.decide(edit self, look: Look) -> Order {
     @note(:retried(@retries_used, @retries_allowed))
   }
 
-  if @stop is none and action is :stop { @stop = strongest }
-  if @job is :running and look.ended is some(end) {
-    // A shutdown's SIGTERM may reach the job well before it reaches lidwatch.
-    is_last = choice.order is :finish(:ended(_)) and (@stop is not none or not end.is_by_sigterm())
-    if is_last or end == :exited(0) { @own_end = end }
-  }
-
-  @verdict = if look.ended is none { reason } else { none }
+  if @final_stop is none and action is :stop { @final_stop = strongest }
+  if @job is :running and look.ended == :exited(0) { @final_end = look.ended }
+  @stopping_for = if look.ended is none { reason } else { none }
   match choice.order {
     :wait | :refresh => {}
     :ask_to_quit => @job = :quitting(look.now.running)

@@ -14,8 +14,12 @@ fn Supervisor.pass(
   asleep: Duration = 0s,
   ended: JobEnd? = none,
   interrupt: unix.SignalKind? = none,
+  is_signal_late: Bool = false,
 ) -> Order {
-  @decide(Look { now: after(@timeline.latest, awake, asleep), ended, interrupt })
+  look = Look { now: after(@timeline.latest, awake, asleep), ended, interrupt }
+  order = @decide(look)
+  if order is :finish(ending) { @settle(ending, is_signal_late) }
+  order
 }
 
 test "the longer the sleep, the stronger the one action" {
@@ -170,7 +174,7 @@ test "any other failure finishes the run, and so does SIGTERM if it was saved as
   var supervisor = with_every_action()
   _ = supervisor.pass(ended: end)
   expect supervisor.final_outcome() == :ended(end)
-  supervisor.own_end = :killed(15)
+  supervisor.final_end = :killed(15)
   expect supervisor.final_outcome() == :ended(:killed(15))
 }
 
@@ -196,8 +200,7 @@ test "a signal leaves the run unfinished, unless the job had succeeded or a stop
   if each(false, true) {
     _ = supervisor.pass(asleep: asleep, ended: :exited(code), interrupt: :term)
   } else {
-    _ = supervisor.pass(asleep: asleep, ended: :exited(code))
-    supervisor.allow_for_a_late_signal()
+    _ = supervisor.pass(asleep: asleep, ended: :exited(code), is_signal_late: true)
   }
 
   expect supervisor.final_outcome() == outcome
