@@ -5,6 +5,7 @@ import io
 import tasks
 import ./journal { Kept }
 import ./record_file
+import ./run { Run }
 import ./supervisor { Supervisor }
 
 // A quiet run is saved this often, in awake time.
@@ -13,18 +14,41 @@ const save_every = 1m
 // How far the run had got at the last draft.
 pub type Mark { spans: Size, entries: Size, running: Duration }
 
-pub fn Mark.of(run: Supervisor) -> Mark {
+pub fn Mark.of(supervisor: Supervisor) -> Mark {
   Mark {
-    spans: run.timeline.spans.size,
-    entries: run.journal.size,
-    running: run.timeline.latest.running,
+    spans: supervisor.timeline.spans.size,
+    entries: supervisor.journal.size,
+    running: supervisor.timeline.latest.running,
   }
 }
 
-pub fn Mark.is_behind(self, run: Supervisor) -> Bool {
-  run.timeline.spans.size > @spans
-    or run.journal.size > @entries
-    or run.timeline.latest.running - @running >= save_every
+fn Mark.is_behind(self, supervisor: Supervisor) -> Bool {
+  supervisor.timeline.spans.size > @spans
+    or supervisor.journal.size > @entries
+    or supervisor.timeline.latest.running - @running >= save_every
+}
+
+// Leaves a new draft of each file in the tray, if the run has got far enough past the last ones.
+pub fn post_if_behind(run: Run, edit drafted: Mark) {
+  if not drafted.is_behind(run.supervisor) { return }
+  drafted = Mark.of(run.supervisor)
+  if run.recording is some(recording) { Drafts.post(:record, run.record(recording)) }
+  if run.plan.report_path is not none { Drafts.post(:report, run.report(none).into_bytes()) }
+}
+
+// Adds the saves that have failed to the journal.
+pub fn note_failures(edit supervisor: Supervisor) {
+  claim keeps_the_record(supervisor, old supervisor)
+
+  for (kept, cause) in Drafts.take_failures() { supervisor.note(:not_saved(kept, cause)) }
+}
+
+// Whether `later` has the same stretches, gaps and retries as `earlier`, and all of its events.
+pub spec fn keeps_the_record(later: Supervisor, earlier: Supervisor) -> Bool {
+  later.timeline.spans == earlier.timeline.spans
+    and later.retries_used == earlier.retries_used
+    and later.journal.size >= earlier.journal.size
+    and later.journal[..earlier.journal.size] == earlier.journal
 }
 
 pub locked port Drafts = Tray { post, take_draft, posted, add_failure, take_failures }

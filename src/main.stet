@@ -6,19 +6,18 @@ import error
 import exec
 import io
 import sockets
-import system
 import unix
-import zone
-import ./clocks
 import ./job
+import ./opening
 import ./report_file
+import ./saving
 import ./supervisor
 import ./survivors/lookout { Lookout }
 import ./survivors/traces { Traces }
 import ./options { Options }
 import ./outcome { own_failure_code }
 import ./record_file { Holder, RecordLock }
-import ./runner { Recording, Runner, caught_signals }
+import ./runner { caught_signals }
 
 // Two copies of the job never run at once, and a job that's been stopped is never started again.
 claim before job.Job.start {
@@ -53,29 +52,15 @@ claim before job.Job.start {
 // A run that's in the file is never begun afresh, and a file that's refused starts and saves
 // nothing.
 claim before supervisor.Supervisor.new { record_file.load never returned some(_) }
-claim before job.Job.start { Runner.save_before_starting returned _ }
+claim before job.Job.start { saving.save_before_starting returned _ }
 claim before io.save { record_file.load never failed }
 claim before record_file.save { record_file.load never failed }
 
 // One supervisor sees the whole run, and the job is only signaled where its orders are carried out.
 claim before supervisor.Supervisor.new { supervisor.Supervisor.new never called }
-claim never uses Exec.signal except [Runner.follow]
+claim never uses Exec.signal except [runner.Runner.follow]
 claim never uses Exec.signal_adopted
 claim never uses ProcessControl
-
-// Returns the run that's in the file for --resume, or else a new one.
-fn find_run(given: Options) -> Runner {
-  claim if succeeds { (result.plan.report_path is none) == (given.report is none) }
-
-  plan = given.plan(zone.local(system.time_zone()))
-  file = given.resume else return Runner.new(plan, given.new_rules(Clock.now(), plan.here), none)
-
-  recording = Recording { path: file.path(), terms: given.terms(), boot: clocks.boot() }
-  match record_file.load(recording.path, recording.terms, plan.report_path) {
-    some(saved) => Runner.resume(plan, saved, recording)
-    none => Runner.new(plan, given.new_rules(Clock.now(), plan.here), recording)
-  }
-}
 
 // Empties the queue, and returns its last signal that asks lidwatch to stop.
 fn last_request(signals: sockets.SignalQueue) -> unix.SignalKind? {
@@ -94,34 +79,38 @@ fn supervise(given: Options) -> u8 {
   claim before job.Job.start { given.report is none or report_file.check returned _ }
 
   claim if succeeds {
-    last find_run returned found
-      and if found.foregone is some(ending) {
-        result == ending.exit_code()
-      } else {
-        last Runner.run returned reached and result == reached.exit_code()
-      }
+    last opening.find_run returned found and match found.standing {
+      :ready => last runner.run_the_job returned reached and result == reached.exit_code()
+      :called_off(ending) | :finished(ending) => result == ending.exit_code()
+    }
   }
 
-  var run = find_run(given)
+  found = opening.find_run(given)
+  var run = take found.run
   if run.plan.report_path is some(path) { report_file.check(path) }
-
-  // A file that can't be written is found out before any work is done.
-  if run.foregone is none { run.save_before_starting() }
+  real_path = if found.standing is :ready { saving.save_before_starting(run) } else { none }
 
   // The last saves are made while signals are still caught, so that a second Ctrl-C can't lose
   // them.
   var save_failure: io.Error? = none, received: unix.SignalKind? = none
   ending = sockets.receive_signals(caught_signals, signals => {
-    reached = run.foregone else run.run(signals)
+    reached = match found.standing {
+      :ready => runner.run_the_job(edit run, real_path, signals)
+      :called_off(early) | :finished(early) => early
+    }
+
     if reached is :interrupted(signal) { received = signal }
 
     // Signals that came after the job's end are still in the queue.
     late = last_request(signals)
     received = late else received
-    run.settle(reached, was_signaled: late is not none)
+    run.supervisor.settle(reached, was_signaled: late is not none)
 
-    run.save_record() catch e { save_failure = e }
-    run.save_report(reached) catch e { save_failure = e }
+    if found.standing is not :finished(_) {
+      saving.save(run, :record) catch e { save_failure = e }
+    }
+
+    saving.save(run, :report, reached) catch e { save_failure = e }
     received = last_request(signals) else received
     reached
   })

@@ -8,7 +8,7 @@ import zone { Zone }
 import ./deadline { Deadline }
 import ./job { Job }
 import ./rules { Action, Retries, Rule }
-import ./runner { Plan }
+import ./run { Plan }
 import ./terms { Terms }
 
 // Runs a job on a laptop that sleeps, under limits that each follow one clock.
