@@ -2,13 +2,13 @@
 //
 // Supervises a job on a laptop that often sleeps.
 import cli
-import error
 import exec
 import io
 import sockets
-import unix
+import ./closing { Closing }
 import ./job
-import ./opening
+import ./journal { Kept }
+import ./opening { Opening }
 import ./report_file
 import ./saving
 import ./supervisor
@@ -62,16 +62,6 @@ claim never uses Exec.signal except [runner.Runner.follow]
 claim never uses Exec.signal_adopted
 claim never uses ProcessControl
 
-// Empties the queue, and returns its last signal that asks lidwatch to stop.
-fn last_request(signals: sockets.SignalQueue) -> unix.SignalKind? {
-  var received: unix.SignalKind? = none
-  while signals.next(wait: 0s) is some(signal) {
-    if signal is not :tstp { received = signal }
-  }
-
-  received
-}
-
 fn supervise(given: Options) -> u8 {
   // Nothing is started or saved until the report's file has passed its check.
   claim before io.save(path, _) { report_file.check(path) returned _ }
@@ -85,52 +75,25 @@ fn supervise(given: Options) -> u8 {
     }
   }
 
-  found = opening.find_run(given)
-  var run = take found.run
-  if run.plan.report_path is some(path) { report_file.check(path) }
-  real_path = if found.standing is :ready { saving.save_before_starting(run) } else { none }
+  var found = opening.find_run(given)
+  if found.run.plan.report_path is some(path) { report_file.check(path) }
+  real_path = if found.standing is :ready { saving.save_before_starting(found.run) } else { none }
 
-  // The last saves are made while signals are still caught, so that a second Ctrl-C can't lose
-  // them.
-  var save_failure: io.Error? = none, received: unix.SignalKind? = none
-  ending = sockets.receive_signals(caught_signals, signals => {
-    reached = match found.standing {
-      :ready => runner.run_the_job(edit run, real_path, signals)
-      :called_off(early) | :finished(early) => early
-    }
+  closed =
+    sockets.receive_signals(caught_signals, signals => see_through(edit found, real_path, signals))
+  closed.announce(found.run)
+}
 
-    if reached is :interrupted(signal) { received = signal }
-
-    // Signals that came after the job's end are still in the queue.
-    late = last_request(signals)
-    received = late else received
-    run.supervisor.settle(reached, was_signaled: late is not none)
-
-    if found.standing is not :finished(_) {
-      saving.save(run, :record) catch e { save_failure = e }
-    }
-
-    saving.save(run, :report, reached) catch e { save_failure = e }
-    received = last_request(signals) else received
-    reached
-  })
-
-  printed = if given.report is none or save_failure is not none {
-    Stderr.write(run.report(ending))
-  } else {
-    :done
+// Runs the job if it's to be started, and winds the run up.
+fn see_through(edit found: Opening, real_path: Text?, signals: sockets.SignalQueue) -> Closing {
+  ending = match found.standing {
+    :ready => runner.run_the_job(edit found.run, real_path, signals)
+    :called_off(early) | :finished(early) => early
   }
 
-  // Shells expect a program to end by the signal that it received.
-  if received is some(signal) { Signals.exit_with_signal(signal) }
-  if save_failure is some(e) { fail e }
-
-  // A reader that has left, as `head` does, didn't want the report.
-  if printed is :failed(cause) and cause is not :closed {
-    fail error.other("couldn't print the report: {cause}")
-  }
-
-  ending.exit_code()
+  // A finished run's record is left as it is.
+  files: List<Kept> = if found.standing is :finished(_) { [:report] } else { [:record, :report] }
+  closing.wind_up(edit found.run, ending, files, signals)
 }
 
 fn main() -> u8 {
