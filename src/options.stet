@@ -131,15 +131,7 @@ pub fn Options.new_rules(self, now: Moment, here: Zone) -> List<Rule> {
 
   claim if @calendar.is_empty() { succeeds }
 
-  var all = List<Rule>()
-  for limit in @awake {
-    all.push(Rule { trigger: :awake(limit.length), action: limit.action })
-  }
-
-  for limit in @elapsed {
-    all.push(Rule { trigger: :elapsed(limit.length), action: limit.action })
-  }
-
+  var all = @duration_limits()
   for limit in @calendar {
     moment = limit.deadline.resolve(now, here) else {
       today = system.unquoted_line(here.format("%F %T %Z", now))
@@ -149,21 +141,22 @@ pub fn Options.new_rules(self, now: Moment, here: Zone) -> List<Rule> {
     all.push(Rule { trigger: :calendar(moment), action: limit.action })
   }
 
-  for rule in @after_sleep {
-    all.push(Rule { trigger: :sleep(rule.limit.length), action: rule.limit.action })
-  }
-
-  all
+  all + @sleep_rules()
 }
 
 pub fn Options.terms(self) -> Terms {
-  awake = @awake.map(limit => Rule { trigger: :awake(limit.length), action: limit.action })
-  elapsed = @elapsed.map(limit => Rule { trigger: :elapsed(limit.length), action: limit.action })
-  sleep =
-    @after_sleep.map(rule => Rule { trigger: :sleep(rule.limit.length), action: rule.limit.action })
   Terms {
     command: [copy @program.text()] + @arguments.texts(),
-    rules: awake + elapsed + sleep,
+    rules: @duration_limits() + @sleep_rules(),
     calendar: @calendar.map(limit => (limit.deadline, limit.action)),
   }
+}
+
+fn Options.duration_limits(self) -> List<Rule> {
+  @awake.map(limit => Rule { trigger: :awake(limit.length), action: limit.action })
+    + @elapsed.map(limit => Rule { trigger: :elapsed(limit.length), action: limit.action })
+}
+
+fn Options.sleep_rules(self) -> List<Rule> {
+  @after_sleep.map(rule => Rule { trigger: :sleep(rule.limit.length), action: rule.limit.action })
 }

@@ -7,20 +7,23 @@ import io
 import system
 import unix
 import ./record { Record }
-import ./terms { Terms }
+import ./terms { Difference, Terms }
 
-pub table Reason | words: LogLine {
-  not_a_record   | "it isn't a whole record of a run"
-  in_use         | "it's in use by another lidwatch"
-  is_the_report  | "it's also the report's file"
-  other_job      | "its run has a different job, or different arguments"
-  other_rules    | "its run has different limits or sleep rules"
+pub type Reason = not_a_record | in_use | is_the_report | other_terms(Difference)
+
+fn Reason.words(self) -> LogLine {
+  match self {
+    :not_a_record => "it isn't a whole record of a run"
+    :in_use => "it's in use by another lidwatch"
+    :is_the_report => "it's also the report's file"
+    :other_terms(difference) => "its run has {difference.words}"
+  }
 }
 
 pub data Refusal { path: Path, reason: Reason }
 
 Refusal is Shown {
-  fn text(self) -> LogLine { "can't use {@path} for --resume: {@reason.words}" }
+  fn text(self) -> LogLine { "can't use {@path} for --resume: {@reason.words()}" }
 }
 
 pub locked port RecordLock = Holder { hold, is_holding }
@@ -55,7 +58,7 @@ pub fn load(path: Path, given: Terms, report_path: Path?) -> Record? {
 
     found = read_record(file) else fail Refusal { path, reason: :not_a_record }
     if found.terms.difference_from(given) is some(difference) {
-      fail Refusal { path, reason: if difference is :job { :other_job } else { :other_rules } }
+      fail Refusal { path, reason: :other_terms(difference) }
     }
 
     RecordLock.hold(file, identity)

@@ -14,7 +14,7 @@ fn saved_in(boot: Str) -> List<u8> {
 // Returns the record's boot as another lidwatch would read it, or why that one is refused.
 fn seen_by_another(path: Path, report: Path? = none) -> Text {
   with RecordLock = Holder.new() {
-    found = load(path, maps(), report) catch Refusal(refusal) { return refusal.reason.name }
+    found = load(path, maps(), report) catch Refusal(refusal) { return "{refusal.reason}" }
     found?.boot else "missing"
   }
 }

@@ -6,7 +6,10 @@ import ./rules { Action, Rule }
 // given, since 06:00 stands for another moment each day.
 pub data Terms { command: List<Text>, rules: List<Rule>, calendar: List<(Deadline, Action)> }
 
-pub type Difference = job | rules
+pub table Difference | words: LogLine {
+  job                | "a different job, or different arguments"
+  rules              | "different limits or sleep rules"
+}
 
 // The order of the limits and rules doesn't matter.
 pub fn Terms.difference_from(self, other: Terms) -> Difference? {
