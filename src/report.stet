@@ -22,14 +22,32 @@ pub fn Report.render(self, ending: Outcome?) -> Text {
   asleep = stopwatch(@total(:asleep))
   was_off = @timeline.spans.any(span => span.state is :off | :booted(_))
   off = if was_off { ", {stopwatch(@total(:off))} off" } else { "" }
-  summary: List<List<Text>> = [
-    ["Job:", ([@job.program] + @job.arguments).join(" ")],
-    ["Result:", if ending is some(known) { @describe_outcome(known) } else { unfinished }],
-    ["Time:", "{elapsed} elapsed, {awake} awake, {asleep} asleep{off}"],
-  ]
+  top = summary(
+    job: ([@job.program] + @job.arguments).join(" "),
+    outcome: if ending is some(known) { @describe_outcome(known) } else { unfinished },
+    time: "{elapsed} elapsed, {awake} awake, {asleep} asleep{off}",
+  )
 
-  unicode.format_table(summary, []) + "\n" + unicode.format_table(@rows(), [:right, :right])
+  top + "\n" + unicode.format_table(@rows(), [:right, :right])
 }
+
+// Returns a report's first three lines. --report knows a report by their labels and padding, so if
+// those change, it will refuse to replace the reports that earlier versions left.
+fn summary(take job: Text, take outcome: Text, take time: Text) -> Text {
+  unicode.format_table([["Job:", job], ["Result:", outcome], ["Time:", time]], [])
+}
+
+// Each of those lines begins with one of these: its label, and the padding after it.
+const margins: List<Text> = summary("#", "#", "#").lines().map(line => copy line.trim_suffix("#"))
+
+pub const first_label: Text = copy margins[0].trim_end()
+
+// A label with nothing after it isn't padded, and a job's name may be empty.
+pub fn could_be_first_line(line: [u8]) -> Bool {
+  line.starts_with(margins[0]) or line == first_label
+}
+
+pub fn could_be_second_line(line: [u8]) -> Bool { line.starts_with(margins[1]) }
 
 fn Report.total(self, state: State) -> Duration {
   var total = 0s

@@ -3,6 +3,9 @@ import ./laptop { after, after_a_boot, morning }
 expect stopwatch(0s) == "0:00:00.0" and stopwatch(26h + 3m + 7.59s) == "26:03:07.5"
 expect words(0s) == "0s" and words(90m) == "1h 30m" and words(26h + 7.25s) == "1d 2h 7.25s"
 
+// The reports that are already on people's disks begin like this.
+expect margins == ["Job:     ", "Result:  ", "Time:    "] and first_label == "Job:"
+
 test "a job's name can't add a line to the report" {
   job = Job { program: "maps", arguments: ["a\nResult: fine"], grace: 1s }
   report = Report { job, timeline: Timeline.new(morning()), journal: [], here: Zone.new_utc() }

@@ -3,6 +3,7 @@ import error
 import io
 import streams
 import system
+import ./report
 
 // Fails if a save would destroy anything but a report. It changes nothing.
 pub fn check(path: Path) {
@@ -19,14 +20,14 @@ fn is_stream(path: Str) -> Bool {
   path.starts_with("/") and names is ["dev", "stdin" | "stdout" | "stderr"] | ["dev", "fd", _]
 }
 
-// Anyone's notes might begin with "Job:", so the padding and the second line have to match too.
+// Anyone's notes might begin with the first label, so the padding and the next line must match too.
 fn begins_as_a_report(file: io.File) -> Bool {
   // A file that was named by mistake may be huge, and have no lines.
-  if file.read_exact(0, 4) != "Job:".bytes { return false }
+  if file.read_exact(0, report.first_label.size) != report.first_label.bytes { return false }
 
   var lines = streams.LineReader.new(system.no_limit)
   file.next_line(edit lines)
-    and (lines.line().starts_with("Job:     ") or lines.line() == "Job:")
+    and report.could_be_first_line(lines.line())
     and file.next_line(edit lines)
-    and lines.line().starts_with("Result:  ")
+    and report.could_be_second_line(lines.line())
 }
