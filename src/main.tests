@@ -1,70 +1,13 @@
-// These tests run the real main with a fake job and simulated time. The scripts in test/ use real
-// processes.
-import clock { FakeClock }
 import codec
-import exec { FakeExec, FakeStreams, Orphan, Script, Scripts }
+import exec { Orphan, Script }
 import io
 import sim
-import sockets { FakeSignals }
-import system { Disks, FakeDisk, FakeEnv, FakeLog }
+import system
 import tasks
-import unix { FakeProcess, FakeStderr }
+import unix
 import ./model { Behavior, Cut, GivenRule, Interrupt, Interrupts, Second, Story, Work }
 
-fn jobs() -> FakeExec {
-  var fake = FakeExec.new()
-  fake.register("maps", Script { steps: [:sleep(5m)] })
-  fake.register("stubborn", Script { steps: [:sleep(5m)], ignores_signals: true })
-  fake
-}
-
-const boot_file = "/proc/sys/kernel/random/boot_id"
-
-fn disk() -> FakeDisk {
-  var fake = FakeDisk.new()
-  fake.write_file(boot_file, "first\n")
-  fake
-}
-
-with Env = FakeEnv { vars: Map.of_pairs([("TZ", "UTC")]), arguments: [] },
-  Fs, Disk, Disks, FileInfo, FileControl = disk(),
-  Exec, Scripts = jobs(),
-  Clock = FakeClock { ms: 1_799_308_800_000 },  // 2027-01-07 08:00 UTC
-  Process = FakeProcess.new(),
-  Signals = FakeSignals.new(),
-  Net = FakeStreams.new(),
-  Stderr = FakeStderr.new(),
-  Log = FakeLog.new()
-
-// Something that happens to the laptop, once it has been awake for `at`.
-data Incident { at: Duration, asleep: Duration = 0s, set_by: Duration = 0s }
-
-fn play(incidents: [Incident]) {
-  began = Clock.monotonic()
-  for incident in incidents {
-    if tasks.sleep(incident.at - (Clock.monotonic() - began)) is not :woke { return }
-    Process.time_asleep += incident.asleep
-    Clock.ms += (incident.asleep + incident.set_by).ms()
-  }
-
-  _ = tasks.sleep(forever)
-}
-
-fn lidwatch(arguments: Str, incidents: [Incident] = []) -> u8 {
-  Env.arguments = arguments.words().map(word => copy word)
-  tasks.cancel_when(() => main(), () => play(incidents))
-}
-
-// Returns the exit code, and how long the laptop was awake during the run. So that this is exact,
-// calls of the fakes take no time.
-fn timed(arguments: Str, incidents: [Incident] = []) -> (u8, Duration) {
-  sim.set_max_delay(0ms)
-  began = Clock.monotonic()
-  code = lidwatch(arguments, incidents)
-  (code, Clock.monotonic() - began)
-}
-
-fn printed() -> Text { Stderr.bytes.utf8_lossy() }
+with main
 
 test "the job gets its own options, and its exit code is passed on" {
   Exec.register("maps", Script { steps: [:sleep(1m)], code: 3 })
@@ -152,13 +95,6 @@ test "a restart doesn't renew the allowance" {
   expect timed("--awake 1m --after-sleep 1h=restart maps", [Incident { at: 30.5s, asleep: 1h }])
     == (124, 1m)
   expect Exec.calls.size == 2
-}
-
-// Returns what each copy of the job found in LIDWATCH_START.
-fn start_numbers() -> List<Text> {
-  Exec.start_settings
-    .flat_map(start => start.env.filter(given => given.name == "LIDWATCH_START"))
-    .map(given => given.value)
 }
 
 test "the job is told which start it is" {
@@ -358,27 +294,9 @@ test "a report that can't be printed is a failure, unless its reader has left" {
   expect lidwatch("maps") == code
 }
 
-fn saved() -> Text { io.read_text("report") }
-
 test "a report that's saved isn't printed" {
   expect lidwatch("--report report maps") == 0
   expect saved().contains("Result:  the job exited with code 0") and printed() == ""
-}
-
-// Runs lidwatch, and does something else once the laptop has been awake for `time`.
-fn lidwatch_and(
-  arguments: Str,
-  incidents: [Incident],
-  time: Duration,
-  meanwhile: concurrent fn(),
-) -> u8 {
-  tasks.all(
-    () => lidwatch(arguments, incidents),
-    () => {
-      _ = tasks.sleep(time)
-      meanwhile()
-    },
-  ).0
 }
 
 // Each Bool is a process, and says whether it's still running.
@@ -568,27 +486,6 @@ test "an empty file is replaced, and so is the report of any job" (command: List
   expect saved().contains("Result:  ")
   expect lidwatch("--report report maps north") == 0
     and saved().starts_with("Job:     maps north\n")
-}
-
-// Lidwatch isn't running for this long, while the laptop is awake.
-fn stay_off(time: Duration) { _ = tasks.sleep(time) }
-
-// The clocks of the fakes go on, so only the boot's name shows that they can't be trusted.
-fn boot(calendar_moved: Duration = 0s) {
-  Fs.write_file(boot_file, io.read_text(boot_file) + "again\n")
-  Clock.ms += calendar_moved.ms()
-}
-
-// Runs lidwatch with the record "run", and then puts back what that held after `time` awake, as if
-// the power had failed then. The clocks have gone on until the run's end.
-fn cut_off(arguments: Str, time: Duration, incidents: [Incident] = []) {
-  sim.set_max_delay(0ms)
-  _ = lidwatch_and("--resume run {arguments}", incidents, time, () => {
-    Fs.files["cut"] = Fs.files["run"]
-  })
-
-  io.save("run", io.read("cut"))
-  Stderr.bytes = []
 }
 
 test "a run that's carried on has the allowances that were left, and passed limits stay passed" {
@@ -907,14 +804,6 @@ test "a process is known for the job's by its variable, even if no trace of it w
 fn script_of(behavior: Behavior) -> Script {
   (lasts, code) = behavior.own_end()
   Script { steps: [:sleep(lasts * 1ms)], code, ignores_signals: behavior.is_stubborn }
-}
-
-// Returns a row's last column, without the length of an awake stretch or a time off.
-fn what_happened(row: Str) -> Text {
-  what = (row.cut_text(" UTC  ").1 else panic("{row} has no date")).trim()
-  if what.starts_with("off,") { return copy what.cut(':').0 }
-  if what.starts_with("off for") { return "off" }
-  if what.starts_with("awake for") { "awake" } else { copy what }
 }
 
 // Schedules the story's signals that come after the awake time `from`, and returns its incidents.
