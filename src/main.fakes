@@ -118,3 +118,14 @@ pub fn start_numbers() -> List<Text> {
     .flat_map(start => start.env.filter(given => given.name == "LIDWATCH_START"))
     .map(given => given.value)
 }
+
+// A save syncs the file's contents, and then its name.
+pub type Sync = contents | name
+
+// A run's saves of one file are numbered in turn. Number 0 comes before the job starts.
+pub const save_after_the_start = 1
+
+// Returns the fault for `simulate` that holds up that save for `delay`.
+pub fn slow_save(number: Int, delay: Duration, sync: Sync = :contents) -> Text {
+  "slow(Disk.sync_yielding, {number * Sync.all.size + Int(sync) + 1}, {delay})"
+}

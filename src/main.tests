@@ -40,6 +40,11 @@ test "a wrong command line starts nothing" {
   expect Exec.calls.is_empty()
 }
 
+test "every save has the syncs that slow_save aims at" {
+  expect lidwatch("{each("--report", "--resume")} file maps") == 0
+  expect Disk.sync_yielding.calls.size == Disk.draft.calls.size * Sync.all.size
+}
+
 test "sleep doesn't use up the awake allowance" {
   expect timed("--awake 1m maps", [Incident { at: 10.5s, asleep: 72h }]) == (124, 1m)
 }
@@ -209,15 +214,17 @@ test "a signal stops the job, even during a restart, and then ends lidwatch" {
 test "a signal during the last save still ends lidwatch" {
   Signals.after(5m + 1s, :int)
 
-  // The job's start and each of its first four minutes are saved too, with two syncs each.
-  _ = simulate(replay: "slow(Disk.sync_yielding, 13, 5s)", () => timed("--report report maps"))
+  // The job's start and each of its first four minutes are saved before its end is.
+  last_save = save_after_the_start + 4 + 1
+  (_, awake) = simulate(replay: slow_save(last_save, 5s), () => timed("--report report maps"))
+  expect awake == 5m + 5s
   expect Signals.exit_signal == :int
 }
 
 test "whenever signals come before lidwatch has finished, it ends by the last, but for Ctrl-Z" {
-  // These syncs are those of the saves after the job's start and after its end. Either one keeps
-  // lidwatch there for 9s, however soon the job ends.
-  fault = "slow(Disk.sync_yielding, {each(3, 4, 5, 6)}, 9s)"
+  // The save after the job's start is followed by the one after its end. Either one keeps lidwatch
+  // there for 9s, however soon the job ends.
+  fault = slow_save(save_after_the_start + each(0, 1), 9s, each(Sync.all))
   Exec.register("maps", Script { steps: [:sleep(500ms)] })
   first_at = each(250ms, 500ms, 750ms, 8s)
   (sent, expected) = each<(List<unix.SignalKind>, unix.SignalKind?)>(
@@ -405,8 +412,7 @@ test "each outage of the report's folder is noted once" {
 }
 
 test "whichever save is slow, the job is signaled on time and the last report is the one kept" {
-  // The first two syncs come before the job starts.
-  fault = "slow(Disk.sync_yielding, {each(3..=12)}, {each("700ms", "5s", "1m")})"
+  fault = slow_save(save_after_the_start + each(0..5), each(700ms, 5s, 1m), each(Sync.all))
   limits = "--awake 1s=refresh --awake 2s=restart --grace 1s --awake 4s"
   var seen = List<Int>()
   sim.set_max_delay(0ms)
@@ -571,8 +577,8 @@ test "a signal after the job's end leaves the run unfinished, unless the job suc
   Exec.register("maps", Script { steps: [:sleep(1s)], code })
   Signals.after(3s, :term)
 
-  // The save after the job's start is still under way when the signal comes.
-  _ = simulate(replay: "slow(Disk.sync_yielding, 3, 9s)", () => timed("--resume run maps"))
+  // That save is still under way when the signal comes.
+  _ = simulate(replay: slow_save(save_after_the_start, 9s), () => timed("--resume run maps"))
   expect Signals.exit_signal == :term
   expect lidwatch("--resume run maps") == code
   expect Exec.calls.size == if code == 0 { 1 } else { 2 }
@@ -653,7 +659,7 @@ test "of several that use one file at once, one runs the job" {
 }
 
 test "whichever save of the record is slow, the job is stopped on time and the last is kept" {
-  fault = "slow(Disk.sync_yielding, {each(3..=8)}, {each("700ms", "1m")})"
+  fault = slow_save(save_after_the_start + each(0..3), each(700ms, 1m), each(Sync.all))
   arguments = "--resume run --awake 1s=refresh --awake 2s --grace 1s stubborn"
   var seen = List<unix.SignalKind>()
   sim.set_max_delay(0ms)
