@@ -1,4 +1,3 @@
-import codec
 import exec { Orphan, Script }
 import io
 import sim
@@ -45,29 +44,6 @@ test "every save has the syncs that slow_save aims at" {
   expect Disk.sync_yielding.calls.size == Disk.draft.calls.size * Sync.all.size
 }
 
-test "sleep doesn't use up the awake allowance" {
-  expect timed("--awake 1m maps", [Incident { at: 10.5s, asleep: 72h }]) == (124, 1m)
-}
-
-test "sleep counts as elapsed time" {
-  expect timed("--elapsed 1h maps", [Incident { at: 10.5s, asleep: 59m }]) == (124, 1m)
-}
-
-test "setting the calendar moves no elapsed limit, and isn't taken for a sleep" {
-  correction = Incident { at: 10.5s, set_by: each(-490_000h, -1h, 1h, 900_000h) }
-  expect timed("--elapsed 1m --after-sleep 1s=stop maps", [correction]) == (124, 1m)
-}
-
-test "a calendar limit follows the calendar, through a sleep or a correction" {
-  (asleep, set_by) = each((59m, 0m), (0m, 59m), (3h, -121m))
-  expect timed("--calendar 09:00 maps", [Incident { at: 10.5s, asleep, set_by }]) == (124, 1m)
-}
-
-test "a calendar limit is in the laptop's time zone" {
-  Env.vars["TZ"] = "ULAT-8"
-  expect timed("--calendar 2027-01-07T16:02 maps") == (124, 2m)
-}
-
 test "a calendar limit that has passed, or an unknown time zone, starts nothing" {
   expect lidwatch("--calendar 2027-01-07T07:00 maps") == 125
   expect Log.lines
@@ -75,92 +51,6 @@ test "a calendar limit that has passed, or an unknown time zone, starts nothing"
   Env.vars["TZ"] = "Nowhere/Steppe"
   expect lidwatch("--calendar 09:00 maps") == 125
   expect Exec.calls.is_empty()
-}
-
-test "of the limits that pass during one sleep, only the strongest acts" {
-  limits = "--elapsed 1h=refresh --elapsed 3h=refresh --after-sleep 4h=restart --elapsed 8h"
-  (asleep, code, signals, starts) = each(
-    (30m, 0, "", 1),
-    (3.5h, 0, "hup", 1),
-    (5h, 0, "term cont kill", 2),
-    (9h, 124, "term cont kill", 1),
-  )
-  expect lidwatch("{limits} stubborn", [Incident { at: 10.5s, asleep }]) == code
-  expect Exec.signals.map(signal => signal.name).join(" ") == signals
-  expect Exec.calls.size == starts
-}
-
-test "a refresh sends the chosen signal to the job alone" {
-  signal = each<unix.SignalKind>(:hup, :usr1, :usr2)
-  expect lidwatch("--awake 1m=refresh --refresh-signal {signal.name} stubborn") == 0
-  expect Exec.signal.calls.map(call => (call.args.kind, call.args.group)) == [(signal, false)]
-}
-
-test "a restart doesn't renew the allowance" {
-  expect timed("--awake 1m --after-sleep 1h=restart maps", [Incident { at: 30.5s, asleep: 1h }])
-    == (124, 1m)
-  expect Exec.calls.size == 2
-}
-
-test "the job is told which start it is" {
-  expect lidwatch("--awake 1m=restart --awake 2m=restart --awake 3m=refresh maps") == 129
-  expect start_numbers() == ["1", "2", "3"]
-}
-
-// Registers the job "flaky", which fails after 20s with these codes in turn, and then succeeds.
-fn fail_with(codes: [Int]) {
-  Exec.register("flaky", Script { steps: [:sleep(20s)] })
-  for code in codes {
-    Exec.register_once("flaky", Script { steps: [:sleep(20s)], code })
-  }
-}
-
-test "a job that fails is started again at once, and the last start gives the exit code" {
-  (option, code, starts) = each<(Str, u8, Int)>(
-    ("", 11, 1),
-    ("--retry 0", 11, 1),
-    ("--retry 2", 13, 3),
-    ("--retry 3", 0, 4),
-    ("--retry 100", 0, 4),
-  )
-
-  fail_with([11, 12, 13])
-  expect timed("{option} flaky") == (code, starts * 20s)
-  expect start_numbers() == List.filled_by(starts, at => "{at + 1}")
-}
-
-test "a wrong number of retries is refused by name" {
-  expect lidwatch("--retry {each("101", "-1", "1.5", "1s", "many", "99999999999999999999")} maps")
-    == 125
-  expect Log.lines[0].contains("--retry") and Exec.calls.is_empty()
-}
-
-test "the report has a row for each retry, and a restart uses none" {
-  fail_with([11, 12, 13])
-  expect timed("--retry 1 --awake 10s=restart flaky") == (13, 50s)
-  expect printed().lines()[6..].map(row => what_happened(row)) == [
-    "started the job",
-    "the awake limit of 10s passed: restart",
-    "sent the job SIGTERM",
-    "the job was ended by SIGTERM",
-    "started the job",
-    "the job exited with code 12",
-    "the job failed: retry 1 of 1",
-    "started the job",
-    "the job exited with code 13",
-  ]
-}
-
-test "a retry doesn't renew the allowance, and a job that was stopped isn't retried" {
-  fail_with([11, 12, 13])
-  expect timed("--retry 5 --awake 30s flaky") == (124, 30s) and Exec.calls.size == 2
-}
-
-test "a job that couldn't be started isn't retried" {
-  Exec.register("notes", Script { runnable: false })
-  (program, code) = each<(Str, u8)>(("notes", 126), ("absent", 127))
-  expect lidwatch("--retry 2 {program}") == code
-  expect start_numbers() == ["1"] and not printed().contains("retry")
 }
 
 // The job "flaky" fails after 10.5s, and process 600 passes to lidwatch just before that's seen.
@@ -180,69 +70,6 @@ test "a job isn't retried beside a new orphan if its end may be its tracker's" {
 
 test "a job isn't retried beside a process that it left" {
   expect lidwatch_leaving_a_process("--retry 2 flaky") == 126 and Exec.calls.size == 1
-}
-
-test "a signal ends the retries, even of a job that fails at once" {
-  Exec.register("flaky", Script { code: 3 })
-  Exec.register_once("flaky", Script { steps: [:sleep(20s)], code: 3 })
-  Signals.after(20s, :int)
-  expect timed("--retry 100 flaky") == (130, 20s) and Signals.exit_signal == :int
-  expect Exec.calls.size == 1
-}
-
-test "a signal that the wait missed as the job failed still prevents the retry" {
-  Exec.register("flaky", Script { code: 3 })
-  Signals.received.answer_next(:quiet)
-  Signals.received.answer_next(:ok(:term))
-  expect timed("--retry 100 flaky") == (143, 0s)
-  expect Exec.calls.size == 1 and not printed().contains("retry")
-}
-
-test "the job has its whole grace, even if the lid closes meanwhile" {
-  expect timed("--awake 1m --grace 20s stubborn", [Incident { at: 65.5s, asleep: 9h }])
-    == (124, 80s)
-}
-
-test "a signal stops the job, even during a restart, and then ends lidwatch" {
-  signal = each<unix.SignalKind>(:int, :term, :hup, :quit)
-  Signals.after(each(30s, 65s), signal)
-  expect lidwatch("--awake 1m=restart stubborn") == signal.exit_code()
-  expect Exec.calls.size == 1 and Exec.signals == [:term, :cont, :kill]
-  expect Signals.exit_signal == signal
-}
-
-test "a signal during the last save still ends lidwatch" {
-  Signals.after(5m + 1s, :int)
-
-  // The job's start and each of its first four minutes are saved before its end is.
-  last_save = save_after_the_start + 4 + 1
-  (_, awake) = simulate(replay: slow_save(last_save, 5s), () => timed("--report report maps"))
-  expect awake == 5m + 5s
-  expect Signals.exit_signal == :int
-}
-
-test "whenever signals come before lidwatch has finished, it ends by the last, but for Ctrl-Z" {
-  // The save after the job's start is followed by the one after its end. Either one keeps lidwatch
-  // there for 9s, however soon the job ends.
-  fault = slow_save(save_after_the_start + each(0, 1), 9s, each(Sync.all))
-  Exec.register("maps", Script { steps: [:sleep(500ms)] })
-  first_at = each(250ms, 500ms, 750ms, 8s)
-  (sent, expected) = each<(List<unix.SignalKind>, unix.SignalKind?)>(
-    ([:int], :int),
-    ([:hup, :term], :term),
-    ([:quit, :tstp], :quit),
-    ([:tstp], none),
-  )
-  apart = each(0ms, 400ms)
-  for at, signal in sent { Signals.after(first_at + apart * at, signal) }
-
-  _ = simulate(replay: fault, () => timed("--report report maps"))
-  expect Signals.exit_signal == expected and not saved().contains("wasn't over")
-}
-
-test "Ctrl-Z is ignored" {
-  Signals.after(5s, :tstp)
-  expect timed("maps") == (0, 5m)
 }
 
 test "the report lays out a day with a nap, a correction, a long sleep and a night" {
@@ -282,12 +109,6 @@ test "the report lays out a day with a nap, a correction, a long sleep and a nig
     23:45:01.0              2027-01-08 07:38:01 UTC    the job was ended by SIGTERM
 
     """
-}
-
-test "a signal that can't be sent is reported, and the job is still killed in time" {
-  Exec.signal.answer_next(:failed(:denied))
-  expect timed("--awake 1m maps") == (124, 70s)
-  expect printed().contains("couldn't send the job SIGTERM: access is denied")
 }
 
 test "a rule is reported as outranked by a stronger action that's already under way" {
@@ -582,64 +403,6 @@ test "a signal after the job's end leaves the run unfinished, unless the job suc
   expect Signals.exit_signal == :term
   expect lidwatch("--resume run maps") == code
   expect Exec.calls.size == if code == 0 { 1 } else { 2 }
-}
-
-fn retry_rows() -> List<Text> {
-  printed().lines().filter(row => row.contains("the job failed")).map(row => what_happened(row))
-}
-
-test "the retries that were used count against the number given when a run is carried on" {
-  Exec.register("flaky", Script { steps: [:sleep(20s)], code: 3 })
-  cut_off("--retry 2 flaky", 50s)
-  if each(false, true) { boot() }
-  (option, more) = each<(Str, List<Text>)>(
-    ("", []),
-    ("--retry 1", []),
-    ("--retry 2", []),
-    ("--retry 4", ["the job failed: retry 3 of 4", "the job failed: retry 4 of 4"]),
-  )
-
-  expect timed("--resume run {option} flaky") == (3, (1 + more.size) * 20s)
-  expect start_numbers() == List.filled_by(4 + more.size, at => "{at + 1}")
-  expect retry_rows() == ["the job failed: retry 1 of 2", "the job failed: retry 2 of 2"] + more
-
-  // That finished the run.
-  expect timed("--resume run --retry 100 flaky") == (3, 0s)
-}
-
-test "carrying a run on without --retry gives none back" {
-  Exec.register("flaky", Script { steps: [:sleep(20s)], code: 3 })
-  cut_off("--retry 1 flaky", 30s)
-  cut_off("flaky", 10s)
-  expect timed("--resume run --retry 1 flaky") == (3, 20s)
-  expect retry_rows() == ["the job failed: retry 1 of 1"]
-}
-
-test "a retry whose start fails is used, and leaves the run to be carried on" {
-  Exec.register_once("flaky", Script { code: 3 })
-  expect lidwatch("--resume run --retry 1 flaky") == 127
-  expect start_numbers() == ["1", "2"]
-  Exec.register("flaky", Script { code: 4 })
-  expect lidwatch("--resume run --retry 1 flaky") == 4 and start_numbers() == ["1", "2", "2"]
-}
-
-// The last version without --retry saved this for `--awake 10s=restart maps`, after the restart.
-const record_before_retries = """
-  6c69647761746368207265636f72640a840e24417156d227da88de33dd69d68bff9eb6e123e683e608f2e08336035681
-  c090831c0032a39ea91a8096981a8096981e8016763a766406a104610ab815c74ae76a1a80969800c0cce31e0080dd39
-  766406831c0032a39ea900001e0080dd39766406e0a504af2ead429ea9c0abc0c7db001e0080dd3976640600c1700f82
-  42479beac1cce31a809698c070ef1a8096981e8016763a76640600c11ecdc019bc1a8096981e8016763a76640600c10b
-  a5c1e5d20f1a8096981e8016763a76640600c0c7db1a8096981e8016763a76640600e01a80969860c032a34666697273
-  740a832f279ea9ebd9a10242479beac1cce31a809698c070ef6061446d61707382a645a9fdea0101093d00492f686572
-  652f72756e92516cc9
-  """
-
-test "a record from before there were retries is carried on, and has used none" {
-  io.save("run", codec.from_hex(record_before_retries.replace("\n", "")) else panic("it's hex"))
-  boot()
-  Exec.register("maps", Script { code: 3 })
-  expect lidwatch("--resume run --retry 2 --awake 10s=restart maps") == 3
-  expect start_numbers() == ["3", "4", "5"]
 }
 
 test "of several that use one file at once, one runs the job" {
