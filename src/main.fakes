@@ -53,6 +53,9 @@ pub fn lidwatch(arguments: Str, incidents: [Incident] = []) -> u8 {
   tasks.cancel_when(() => main(), () => play(incidents))
 }
 
+// Runs lidwatch with the arguments that the test has put in `Env.arguments`.
+pub fn lidwatch_as_set_up() -> u8 { main() }
+
 // Returns the exit code, and how long the laptop was awake during the run. So that this is exact,
 // calls of the fakes take no time.
 pub fn timed(arguments: Str, incidents: [Incident] = []) -> (u8, Duration) {

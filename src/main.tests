@@ -72,61 +72,6 @@ test "a job isn't retried beside a process that it left" {
   expect lidwatch_leaving_a_process("--retry 2 flaky") == 126 and Exec.calls.size == 1
 }
 
-test "the report lays out a day with a nap, a correction, a long sleep and a night" {
-  Exec.register("maps", Script { steps: [:sleep(3h)] })
-  rules = "--awake 4h --after-sleep 2h=restart --elapsed 3h=refresh --calendar 2027-01-08T06:00"
-  day = [
-    Incident { at: 40m + 0.5s, asleep: 15m },
-    Incident { at: 50m + 0.5s, set_by: -7m },
-    Incident { at: 70m + 0.5s, asleep: 5h },
-    Incident { at: 90m + 0.5s, asleep: 17h },
-  ]
-
-  expect timed("{rules} maps north", day).0 == 124
-  expect printed() == """
-    Job:     maps north
-    Result:  stopped, because the calendar limit of 2027-01-08 06:00:00 UTC passed
-    Time:    23:45:01.0 elapsed, 1:30:01.0 awake, 22:15:00.0 asleep
-
-          From          To  Calendar                 What happened
-     0:00:00.0   0:40:00.5  2027-01-07 08:00:00 UTC  awake for 40m 0.5s
-     0:00:00.0              2027-01-07 08:00:00 UTC    started the job
-     0:40:00.5   0:55:00.5  2027-01-07 08:40:00 UTC  asleep for 15m
-     0:55:00.5   1:25:00.5  2027-01-07 08:55:00 UTC  awake for 30m
-     1:05:01.0              2027-01-07 08:58:01 UTC    the calendar was set back by 7m
-     1:25:00.5   6:25:00.5  2027-01-07 09:18:00 UTC  asleep for 5h
-     6:25:00.5   6:45:00.5  2027-01-07 14:18:00 UTC  awake for 20m
-     6:25:01.0              2027-01-07 14:18:01 UTC    the elapsed limit of 3h passed: refresh (outranked)
-     6:25:01.0              2027-01-07 14:18:01 UTC    the laptop slept for 2h or more: restart
-     6:25:01.0              2027-01-07 14:18:01 UTC    sent the job SIGTERM
-     6:25:01.0              2027-01-07 14:18:01 UTC    the job was ended by SIGTERM
-     6:25:01.0              2027-01-07 14:18:01 UTC    started the job
-     6:45:00.5  23:45:00.5  2027-01-07 14:38:00 UTC  asleep for 17h
-    23:45:00.5  23:45:01.0  2027-01-08 07:38:00 UTC  awake for 0.5s
-    23:45:01.0              2027-01-08 07:38:01 UTC    the calendar limit of 2027-01-08 06:00:00 UTC passed: stop
-    23:45:01.0              2027-01-08 07:38:01 UTC    the laptop slept for 2h or more: restart (outranked)
-    23:45:01.0              2027-01-08 07:38:01 UTC    sent the job SIGTERM
-    23:45:01.0              2027-01-08 07:38:01 UTC    the job was ended by SIGTERM
-
-    """
-}
-
-test "a rule is reported as outranked by a stronger action that's already under way" {
-  expect lidwatch("--awake 1m --awake 65s=restart stubborn") == 124
-  expect printed().contains("the awake limit of 1m 5s passed: restart (outranked)")
-}
-
-test "a report that can't be printed is a failure, unless its reader has left" {
-  (cause, code) = each<(system.FsError, u8)>((:full, 125), (:other, 125), (:closed, 0))
-  Stderr.write.answer_next(:failed(cause))
-  expect lidwatch("maps") == code
-}
-
-test "a report that's saved isn't printed" {
-  expect lidwatch("--report report maps") == 0
-  expect saved().contains("Result:  the job exited with code 0") and printed() == ""
-}
-
 // Each Bool is a process, and says whether it's still running.
 type FewProcesses = List<Bool> where it.size <= 3
 
@@ -195,294 +140,6 @@ test "the job isn't started again if its processes can't be looked for" {
 
   expect lidwatch("--awake 1m=restart maps") == 126 and Exec.calls.size == 1
   expect printed().contains("its last copy may still be running")
-}
-
-test "the saved report is kept up to date, in case the battery dies" {
-  (time, expected) = each((12s, "asleep for 3h"), (73s, "awake for 1m"))
-  night = [Incident { at: 10.5s, asleep: 3h }]
-  _ = lidwatch_and("--report report maps", night, time, () => {
-    Fs.files["seen"] = Fs.files["report"]
-  })
-
-  seen = io.read_text("seen")
-  expect seen.contains("the run wasn't over") and seen.contains(expected)
-}
-
-test "if the report's folder disappears, the job goes on and the report is printed" {
-  io.make_folders("card")
-  code = lidwatch_and("--report card/report maps", [], 10s, () => {
-    io.remove_tree("card") catch e { panic("{e}") }
-  })
-
-  expect code == 125 and printed().contains("Result:  the job exited with code 0")
-  expect printed().count("couldn't save the report") == 1
-}
-
-test "each outage of the report's folder is noted once" {
-  io.make_folders("card")
-  code = lidwatch_and("--report card/report maps", [], 10s, () => {
-    for _ in 0..2 {
-      io.remove_tree("card") catch e { panic("{e}") }
-      _ = tasks.sleep(70s)
-      io.make_folders("card") catch e { panic("{e}") }
-      _ = tasks.sleep(70s)
-    }
-  })
-
-  expect code == 0 and io.read_text("card/report").count("couldn't save the report") == 2
-}
-
-test "whichever save is slow, the job is signaled on time and the last report is the one kept" {
-  fault = slow_save(save_after_the_start + each(0..5), each(700ms, 5s, 1m), each(Sync.all))
-  limits = "--awake 1s=refresh --awake 2s=restart --grace 1s --awake 4s"
-  var seen = List<Int>()
-  sim.set_max_delay(0ms)
-  (_, code) = simulate(
-    replay: fault,
-    () => tasks.all(
-      () => {
-        _ = tasks.sleep(10ms)
-        for _ in 0..5 {
-          _ = tasks.sleep(1s)
-          seen.push(Exec.signals.size)
-        }
-      },
-      () => lidwatch("--report report {limits} stubborn"),
-    ),
-  )
-
-  expect code == 124 and seen == [1, 3, 4, 6, 7]
-  expect Exec.signals == [:hup, :term, :cont, :kill, :term, :cont, :kill]
-  expect saved().contains("Result:  stopped, because the awake limit of 4s passed")
-}
-
-test "whichever save fails, the job is stopped on time and the report isn't lost" {
-  Fs.failing_changes = [each(0..50)]
-  night = [Incident { at: 2.5s, asleep: 3h }]
-  (code, awake) = timed("--report report --awake 5s --grace 2s stubborn", night)
-  expect Fs.changes_tried < 50  // So every change gets its turn to fail.
-  if Exec.calls.is_empty() {
-    expect (code, awake) == (125, 0s)  // The first save failed.
-    return
-  }
-
-  expect awake == 7s and Exec.signals == [:term, :cont, :kill]
-  result_line = "Result:  stopped, because the awake limit of 5s passed"
-  if printed() == "" {
-    expect code == 124 and saved().contains(result_line)
-  } else {
-    // Only the last save can have failed, since an earlier failure would have been noted.
-    expect code == 125 and printed().contains(result_line)
-    expect not printed().contains("couldn't save the report")
-  }
-}
-
-test "a report that can't be saved starts nothing" {
-  expect lidwatch("--report absent/report maps") == 125
-  expect Exec.calls.is_empty()
-}
-
-// The file may begin with as much as it likes of a real report's first line and next label.
-type Likeness = Int where 0 <= it <= 22
-
-test "whatever a file holds that isn't a report, it's refused and nothing changes" (
-  likeness: Likeness,
-  rest: List<u8>,
-) {
-  match each("is new", "is unfinished", "is finished") {
-    "is new" => {}
-    "is unfinished" => cut_off("maps", 1s)
-    else => _ = lidwatch("--resume run maps")
-  }
-
-  io.save("notes", concat([
-    "Job:     maps\nResult:  "[..likeness],
-    "#",
-    rest.filter(c => c != 'R'),
-  ]))
-  (files, starts) = (copy Fs.files, Exec.calls.size)
-  expect lidwatch("--resume run --report notes maps") == 125
-  expect Log.lines.size == 1 and Log.lines[0].contains("notes")
-  expect Fs.files == files and Exec.calls.size == starts
-}
-
-test "an empty file is replaced, and so is the report of any job" (command: List<Text>) {
-  io.save("report", "")
-  Env.arguments = ["--report", "report", "--"] + command.map(word => word.replace("\0", "")) + [""]
-  _ = main()
-  expect saved().contains("Result:  ")
-  expect lidwatch("--report report maps north") == 0
-    and saved().starts_with("Job:     maps north\n")
-}
-
-test "a run that's carried on has the allowances that were left, and passed limits stay passed" {
-  limits = "--awake 20s=refresh --elapsed 40s=refresh --awake 70s --grace 1s stubborn"
-  cut_off(limits, 30s)
-  Exec.signals = []
-  expect timed("--resume run {limits}") == (124, 51s)
-  expect Exec.signals == [:term, :cont, :kill] and start_numbers() == ["1", "2"]
-  expect printed().contains("0:02:02.0 elapsed, 0:01:11.0 awake, 0:00:00.0 asleep, 0:00:51.0 off")
-  expect printed().count("the awake limit of 20s passed") == 1
-}
-
-test "a finished run gives its report and exit code again, and its record is left alone" {
-  Exec.register("maps", Script { steps: [:sleep(1m)], code: 3 })
-  (limit, code) = each<(Str, u8)>(("--awake 2m", 3), ("--calendar 2027-01-07T08:00:30", 124))
-  expect lidwatch("--resume run {limit} maps") == code
-  (report, before) = (printed(), io.stat("run"))
-  boot(48h)
-  expect lidwatch("--resume run {limit} maps") == code and printed() == report + report
-  expect lidwatch("--resume run --report report {limit} maps") == code and saved() == report
-  expect Exec.calls.size == 1 and io.stat("run") == before
-}
-
-test "a run is finished if the power failed while its job was quitting for a stop" {
-  cut_off("--awake 30s stubborn", 35s)
-  expect timed("--resume run --awake 30s stubborn") == (124, 0s) and Exec.calls.size == 1
-  expect printed().contains("Result:  stopped, because the awake limit of 30s passed")
-}
-
-test "time off is elapsed time, but not after a boot, and the calendar has no say" {
-  cut_off("--elapsed 2m maps", 61s)  // A minute had been saved, and another goes by.
-  Clock.ms += each(-9h, 0h, 9h).ms()
-  if each(false, true) {
-    boot()
-    expect timed("--resume run --elapsed 2m maps") == (124, 1m) and Exec.calls.size == 2
-  } else {
-    expect timed("--resume run --elapsed 2m maps") == (124, 0s) and Exec.calls.size == 1
-  }
-}
-
-test "a calendar limit keeps its moment, and comes due if that has passed" {
-  limit = "--calendar {each("08:02", "2027-01-07T08:02")} maps"
-  cut_off(limit, 1s)
-  (moved, left, starts) = each((-30s, 30s, 2), (9h, 0s, 1))
-  boot(moved)
-  expect timed("--resume run {limit}") == (124, left) and Exec.calls.size == starts
-}
-
-test "a refusal names the file and the reason, and changes neither it nor the report" {
-  cut_off("--awake 1m maps", each(1s, 2m))
-  io.save("report", "yesterday's")
-  io.save("herd", "212 sheep")
-  (file, rest, reason) = each(
-    ("herd", "--awake 1m maps", "it isn't a whole record of a run"),
-    ("report", "--awake 1m maps", "it's also the report's file"),
-    ("run", "--awake 1m maps north", "its run has a different job, or different arguments"),
-    ("run", "--awake 2m maps", "its run has different limits or sleep rules"),
-  )
-
-  before = copy Fs.files
-  expect lidwatch("--resume {file} --report report {rest}") == 125
-  expect Log.lines == ["lidwatch: can't use {file} for --resume: {reason}"]
-  expect Fs.files == before and Exec.calls.size == 1
-}
-
-test "a job that couldn't be started leaves the run unfinished, and that start isn't counted" {
-  expect lidwatch("--resume run later") == 127
-  expect lidwatch("--resume run --report absent/report later") == 125
-  Exec.register("later", Script {})
-  expect lidwatch("--resume run later") == 0 and start_numbers() == ["1", "1"]
-}
-
-test "a signal leaves the run to be carried on" {
-  Signals.after(10s, :term)
-  expect timed("--resume run --awake 1m maps") == (143, 10s)
-  stay_off(5m)
-  expect timed("--resume run --awake 1m maps") == (124, 50s)
-  expect printed().contains("off for 5m\n")
-}
-
-test "a signal after the job's end leaves the run unfinished, unless the job succeeded" {
-  code = each(0, 3)
-  Exec.register("maps", Script { steps: [:sleep(1s)], code })
-  Signals.after(3s, :term)
-
-  // That save is still under way when the signal comes.
-  _ = simulate(replay: slow_save(save_after_the_start, 9s), () => timed("--resume run maps"))
-  expect Signals.exit_signal == :term
-  expect lidwatch("--resume run maps") == code
-  expect Exec.calls.size == if code == 0 { 1 } else { 2 }
-}
-
-test "of several that use one file at once, one runs the job" {
-  if each(false, true) { cut_off("maps", 1s) }
-  earlier = Exec.calls.size
-  Env.arguments = ["--resume", "run", "maps"]
-  delay = each(0ms, 1ms, 1m)
-  codes = tasks.all(
-    () => main(),
-    () => {
-      _ = tasks.sleep(delay)
-      main()
-    },
-  )
-  expect codes is (0, 125) | (125, 0) and Exec.calls.size == earlier + 1
-  expect Log.lines == ["lidwatch: can't use run for --resume: it's in use by another lidwatch"]
-}
-
-test "whichever save of the record is slow, the job is stopped on time and the last is kept" {
-  fault = slow_save(save_after_the_start + each(0..3), each(700ms, 1m), each(Sync.all))
-  arguments = "--resume run --awake 1s=refresh --awake 2s --grace 1s stubborn"
-  var seen = List<unix.SignalKind>()
-  sim.set_max_delay(0ms)
-  (_, code) = simulate(
-    replay: fault,
-    () => tasks.all(
-      () => {
-        _ = tasks.sleep(3s + 10ms)
-        seen = Exec.signals
-      },
-      () => lidwatch(arguments),
-    ),
-  )
-
-  expect code == 124 and seen == [:hup, :term, :cont, :kill]
-  report = printed()
-  expect lidwatch(arguments) == 124 and printed() == report + report
-}
-
-test "whichever save of the record fails, the job is stopped on time and the report says so" {
-  Fs.failing_changes = [each(0..40)]
-  arguments = "--resume run --awake 5s --grace 2s stubborn"
-  (code, awake) = timed(arguments)
-  expect Fs.changes_tried < 40  // So every change gets its turn to fail.
-  if Exec.calls.is_empty() {
-    expect (code, awake) == (125, 0s)  // The first save failed.
-    return
-  }
-
-  expect awake == 7s
-    and printed().contains("Result:  stopped, because the awake limit of 5s passed")
-
-  // It's 125 just if the last save failed, and an earlier failure is noted. The disk's calls are
-  // asked, since one that only fails to copy the old file's permissions still succeeds.
-  has_failed = Disk.publish.calls.count(call => call.result is :done) < Disk.draft.calls.size
-    or Disk.sync_yielding.calls.any(call => call.result is :failed(_))
-  is_noted = printed().contains("couldn't save the record")
-  expect code == if has_failed and not is_noted { 125 } else { 124 }
-  Fs.failing_changes = []
-  expect lidwatch(arguments) == 124 and Exec.calls.size == 1
-}
-
-test "if the record's folder disappears, the job goes on and the report is printed" {
-  io.make_folders("card")
-  code = lidwatch_and("--resume card/run --report report maps", [], 10s, () => {
-    io.remove_tree("card") catch e { panic("{e}") }
-  })
-
-  expect code == 125 and printed() == saved()
-  expect saved().contains("code 0") and saved().count("couldn't save the record") == 1
-}
-
-test "wherever the power fails, the run is carried on, and no start's number is used again" {
-  Fs.power_loss_after = each(0..30)
-  arguments = "--resume run --awake 1m=continue --awake 90s maps"
-  _ = lidwatch(arguments)
-  expect Fs.changes_tried < 30
-  Disk.restart(each(0..3))
-  boot()
-  expect lidwatch(arguments) == 124 and start_numbers() is ["1"] | ["2"] | ["1", "2"]
 }
 
 // Puts a process in /proc.
