@@ -6,18 +6,20 @@ expect words(0s) == "0s" and words(90m) == "1h 30m" and words(26h + 7.25s) == "1
 // The reports that are already on people's disks begin like this.
 expect margins == ["Job:     ", "Result:  ", "Time:    "] and first_label == "Job:"
 
+fn rendered(timeline: Timeline, ending: Outcome? = none, take arguments: List<Text> = []) -> Text {
+  job = Job { program: "maps", arguments, grace: 1s }
+  Report { job, timeline, journal: [], here: Zone.new_utc() }.render(ending)
+}
+
 test "a job's name can't add a line to the report" {
-  job = Job { program: "maps", arguments: ["a\nResult: fine"], grace: 1s }
-  report = Report { job, timeline: Timeline.new(morning()), journal: [], here: Zone.new_utc() }
-  expect report.render(:not_started(:missing)).lines().count(line => line.starts_with("Result"))
-    == 1
+  text = rendered(Timeline.new(morning()), :not_started(:missing), ["a\nResult: fine"])
+  expect text.lines().count(line => line.starts_with("Result")) == 1
 }
 
 test "the totals add up, even for a sleep that's measured a microsecond short" {
   var timeline = Timeline.new(morning())
   timeline.advance(after(morning(), awake: 1.06s, asleep: 2h - 1us))
-  job = Job { program: "maps", arguments: [], grace: 1s }
-  text = Report { job, timeline, journal: [], here: Zone.new_utc() }.render(none)
+  text = rendered(timeline)
   expect text.contains("2:00:01.0 elapsed, 0:00:01.0 awake, 2:00:00.0 asleep")
 }
 
@@ -28,8 +30,7 @@ test "each time off has a row, and the totals still add up" {
   timeline.advance(after(timeline.latest, awake: 2m, asleep: 1h))
   timeline.resume(after_a_boot(timeline.latest, 9h), has_booted: true)
   timeline.resume(after_a_boot(timeline.latest, -30m), has_booted: true)
-  job = Job { program: "maps", arguments: [], grace: 1s }
-  expect Report { job, timeline, journal: [], here: Zone.new_utc() }.render(none) == """
+  expect rendered(timeline) == """
     Job:     maps
     Result:  the run wasn't over when this was saved
     Time:    1:08:00.0 elapsed, 0:03:00.0 awake, 1:00:00.0 asleep, 0:05:00.0 off
@@ -60,8 +61,7 @@ test "the printed spans take turns, and join up from zero to the end" (steps: Li
     )
   }
 
-  job = Job { program: "maps", arguments: [], grace: 1s }
-  text = Report { job, timeline, journal: [], here: Zone.new_utc() }.render(:ended(:exited(0)))
+  text = rendered(timeline, :ended(:exited(0)))
   rows = text.lines()[5..].map(line => line.words().list())
   expect rows.size == 1 + 2 * steps.count(step => step.asleep_ms >= 100)
   for at, row in rows {
@@ -79,8 +79,7 @@ test "years of sleeps are all laid out" {
     timeline.advance(after(timeline.latest, awake: 1h, asleep: 2h))
   }
 
-  job = Job { program: "maps", arguments: [], grace: 1s }
-  text = Report { job, timeline, journal: [], here: Zone.new_utc() }.render(none)
+  text = rendered(timeline)
   expect text.contains("30000:00:00.0 elapsed, 10000:00:00.0 awake, 20000:00:00.0 asleep")
   expect text.count("asleep for 2h\n") == 10_000
 }
