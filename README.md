@@ -230,14 +230,14 @@ It's proved of the code around those decisions that:
 
 - **The processes that a job leaves behind.** Stet's runtime finds them, times both their graces,
   ends them, and reports that and the job's end once they've gone, so the proofs stop there.
-  test/lingering.sh checks that they either finish or are reported, test/leftovers.sh that neither
-  sleep nor the calendar uses up a grace, and test/survivors.sh that the search finds one that the
+  test/helpers_finish_or_are_reported.sh checks that they either finish or are reported, test/helpers_grace_is_awake_time.sh that neither
+  sleep nor the calendar uses up a grace, and test/no_start_beside_a_survivor.sh that the search finds one that the
   runtime gave up on or lost track of. Telling the job's processes from others is only tested too.
 - **Waking on time.** The proof is about the wait that's asked for. test/slow_disk.sh checks that
   the thread that saves the report doesn't hold up the loop.
 - **That one FILE never has two copies running.** A lock on FILE keeps out a second lidwatch, and
   test/resume.sh races several. The lock goes if lidwatch is killed, so the next one looks for the
-  job's saved tracker, process group and survivors, and for `LIDWATCH_RESUME`, as test/overlap.sh
+  job's saved tracker, process group and survivors, and for `LIDWATCH_RESUME`, as test/no_overlap_after_a_kill.sh
   checks. That can miss a process that has dropped the variable, as under `env -i`, or is another
   user's: if lidwatch was killed before that start was saved, or if the process left the group and
   the tracker was killed too or gave up on it.

@@ -1,7 +1,7 @@
 #!/bin/sh
 # Checks what each action does to a real job.
 set -eu
-. "$(dirname "$0")/helpers.sh"
+. "$(dirname "$0")/common.sh"
 
 # Of three limits that pass together, only the stop acts.
 cat > job.sh <<'END'

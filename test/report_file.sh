@@ -1,7 +1,7 @@
 #!/bin/sh
 # Checks which files --report may replace.
 set -eu
-. "$(dirname "$0")/helpers.sh"
+. "$(dirname "$0")/common.sh"
 
 # FILE was forgotten, so the job's own name is taken for it.
 echo 'echo mapped' > job.sh

@@ -1,7 +1,7 @@
 #!/bin/sh
 # Carries runs on with the built program. A copy of the record stands for what a power cut leaves.
 set -eu
-. "$(dirname "$0")/helpers.sh"
+. "$(dirname "$0")/common.sh"
 
 cat > job.sh <<'END'
 trap 'echo refresh' HUP

@@ -1,7 +1,7 @@
 #!/bin/sh
 # Retries real jobs with the built program.
 set -eu
-. "$(dirname "$0")/helpers.sh"
+. "$(dirname "$0")/common.sh"
 
 say='echo "start $LIDWATCH_START"'
 fail='exit $((LIDWATCH_START + 10))'

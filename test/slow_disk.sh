@@ -1,7 +1,7 @@
 #!/bin/sh
 # Checks that a report that's slow to save doesn't hold up the job's limits.
 set -eu
-. "$(dirname "$0")/helpers.sh"
+. "$(dirname "$0")/common.sh"
 
 # Each job's limit passes well before this.
 job='sleep 3.5; echo overran'

@@ -2,7 +2,7 @@
 # Stet's runtime can report a job's end while some of its processes are still running. This checks
 # that they never meet a second copy.
 set -eu
-. "$(dirname "$0")/helpers.sh"
+. "$(dirname "$0")/common.sh"
 
 # job COMMAND: leaves a helper holding a lock, and runs COMMAND when it's asked to quit.
 cat > job <<'END'

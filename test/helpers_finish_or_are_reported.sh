@@ -1,7 +1,7 @@
 #!/bin/sh
 # Checks what becomes of the helpers that are still at work when the job's first process ends.
 set -eu
-. "$(dirname "$0")/helpers.sh"
+. "$(dirname "$0")/common.sh"
 
 row='ended the helpers that the job left running'
 

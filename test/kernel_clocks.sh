@@ -1,7 +1,7 @@
 #!/bin/sh
 # Checks that the built program reads the right kernel clocks, by shifting what they tell it.
 set -eu
-. "$(dirname "$0")/helpers.sh"
+. "$(dirname "$0")/common.sh"
 
 use_shifted_clocks
 

@@ -1,7 +1,7 @@
 #!/bin/sh
 # Kills lidwatch and carries its run on at once. The new copy of the job never meets the old.
 set -eu
-. "$(dirname "$0")/helpers.sh"
+. "$(dirname "$0")/common.sh"
 
 command -v python3 > /dev/null || skip "python3 is missing"
 

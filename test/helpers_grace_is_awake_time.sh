@@ -2,7 +2,7 @@
 # The processes that a job leaves behind have both their graces timed by Stet's runtime, and not by
 # the supervisor. This checks that they're counted in awake time too.
 set -eu
-. "$(dirname "$0")/helpers.sh"
+. "$(dirname "$0")/common.sh"
 
 use_shifted_clocks
 
