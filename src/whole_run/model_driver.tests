@@ -3,7 +3,7 @@ import exec { Script }
 import io
 import sim
 import tasks
-import unix
+import unix { Process }
 import ../main {
   Incident, boot, lidwatch, play, printed, start_numbers, stay_off, timed, what_happened,
 }
@@ -60,7 +60,7 @@ fn play_until_the_cut(arguments: Str, story: Story, turn: model.Turn) {
   Signals.scheduled = []
   Stderr.bytes = []
   (slept, jump) = turn.cut.meanwhile.shifts()
-  unix.Process.time_asleep += slept * 1s
+  Process.time_asleep += slept * 1s
   Clock.ms += (slept + jump) * 1000
   if turn.cut.boots { boot() }
 }
