@@ -18,6 +18,38 @@ expect_text() {
 
 expect_no_text() { if grep -F -- "$2" "$1"; then exit 1; fi; }
 
+# Checks the whole of the job's output, which is given with \n between its lines.
+expect_output() {
+  [ "$(cat out)" = "$(printf "$1")" ] || { echo "expected '$1', but got: $(cat out)"; exit 1; }
+}
+
+# Starts lidwatch in the background, with what it prints going to out and err. Its ID is $lidwatch.
+start_lidwatch() {
+  "$PROGRAM" "$@" > out 2> err &
+  lidwatch=$!
+}
+
+# wait_until COMMAND [SECONDS]: fails if the command hasn't succeeded by then, or within 20s.
+wait_until() {
+  timeout "${2:-20}" sh -c "until $1; do sleep 0.05; done" && return
+  echo "gave up waiting until $1"
+  [ -z "${lidwatch:-}" ] || kill "$lidwatch"
+  exit 1
+}
+
+wait_for_file() { wait_until "[ -e $1 ]"; }
+
+# expect_end CODE [SIGNAL...]: sends $lidwatch those signals, waits for it, and checks its exit code.
+expect_end() {
+  expected_code=$1
+  shift
+  for signal in "$@"; do kill -s "$signal" "$lidwatch"; done
+  code=0
+  wait "$lidwatch" || code=$?
+  lidwatch=
+  [ "$code" = "$expected_code" ] || { echo "expected exit code $expected_code, but got $code"; exit 1; }
+}
+
 skip() { echo "$1" > "$SKIP_FILE"; exit 0; }
 
 # Has expect_exit start lidwatch through shift_clocks, or skips the script if that can't be done.
@@ -33,11 +65,6 @@ use_shifted_clocks() {
 use_strace() {
   strace -o /dev/null /bin/true 2> /dev/null || skip "strace is missing, or isn't allowed"
   launcher="strace -f -o /dev/null $*"
-}
-
-# Checks the whole of the job's output, which is given with \n between its lines.
-expect_output() {
-  [ "$(cat out)" = "$(printf "$1")" ] || { echo "expected '$1', but got: $(cat out)"; exit 1; }
 }
 
 # Starts a check in the background, in a new folder below this one.

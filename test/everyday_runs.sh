@@ -1,5 +1,6 @@
 #!/bin/sh
-# Runs the built program, $PROGRAM, on real processes. It starts in an empty folder.
+# Checks everyday runs of the built program, $PROGRAM, on real processes: the job's streams and exit
+# code, limits, and signals. Like every script, it starts in an empty folder.
 set -eu
 . "$(dirname "$0")/common.sh"
 
@@ -64,19 +65,16 @@ expect_exit 0 --awake 1s=restart --grace 1s sh locker
 
 # SIGTERM is passed on to the job, and then ends lidwatch.
 rm ready
-"$PROGRAM" --awake 60s --report report sh tidy > out 2> err &
-until [ -e ready ]; do sleep 0.1; done
-kill $!
-code=0
-wait $! || code=$?
-[ "$code" = 143 ]
+start_lidwatch --awake 60s --report report sh tidy
+wait_for_file ready
+expect_end 143 TERM
 expect_text out tidied
 expect_text report 'stopped, because lidwatch received SIGTERM'
 
 # If lidwatch is killed outright, the job goes with it, and the saved report says it's unfinished.
-"$PROGRAM" --awake 60s --report report sh -c 'exec 9> lock; flock 9; touch locked; sleep 60' &
-until [ -e locked ]; do sleep 0.1; done
-kill -KILL $!
+start_lidwatch --awake 60s --report report sh -c 'exec 9> lock; flock 9; touch locked; sleep 60'
+wait_for_file locked
+expect_end 137 KILL
 flock -w 20 lock true
 expect_text report "the run wasn't over"
 

@@ -62,12 +62,9 @@ expect_exit 0 --grace 1m --awake 2s=restart sh -c "$job"
 expect_output 'start 1\nasked\ntidied\nstart 2'
 
 rm ready
-"$PROGRAM" --grace 1m sh -c "$job" > out 2> err &
-timeout 20 sh -c 'until [ -e ready ]; do sleep 0.1; done'
-kill $!
-code=0
-wait $! || code=$?
-[ "$code" = 143 ]
+start_lidwatch --grace 1m sh -c "$job"
+wait_for_file ready
+expect_end 143 TERM
 expect_output 'start 1\nasked\ntidied'
 
 # A refresh leaves them alone, and the job ends as soon as they have.

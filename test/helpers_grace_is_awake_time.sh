@@ -1,6 +1,6 @@
 #!/bin/sh
-# The processes that a job leaves behind have both their graces timed by Stet's runtime, and not by
-# the supervisor. This checks that they're counted in awake time too.
+# A job's helpers have both their graces timed by Stet's runtime, and not by the supervisor. This
+# checks that they're counted in awake time too.
 set -eu
 . "$(dirname "$0")/common.sh"
 

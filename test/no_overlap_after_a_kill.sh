@@ -14,9 +14,9 @@ if os.environ["LIDWATCH_START"] == "1":
 END
 set -- --resume run sh -c 'echo start $LIDWATCH_START; timeout 1h python3 maps.py; exit'
 "$PROGRAM" "$@" >> log &
-timeout 40 sh -c 'until grep -q "old copy" log; do sleep 0.1; done'
-kill -KILL $!
-wait $! || true
+lidwatch=$!
+wait_until 'grep -q "old copy" log' 40
+expect_end 137 KILL
 "$PROGRAM" "$@" >> log 2> err
 sleep 1
 [ "$(tail -n 1 log)" = 'start 2' ]
@@ -56,7 +56,7 @@ check() {
   [ "$when" != unsaved ] || slow="$slow -e inject=/^rename:delay_enter=2s"
   [ "$when" != lingering ] || export ENDS=yes
   strace -f -o /dev/null $slow "$PROGRAM" "$@" 2> first &
-  timeout 30 sh -c 'until [ -s ready ]; do sleep 0.05; done'
+  wait_until '[ -s ready ]' 30
   read -r lidwatch tracker < ready
   [ "$when" = unsaved ] || sleep 1
 

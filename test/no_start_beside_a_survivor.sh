@@ -41,12 +41,11 @@ expect_no_carrying_on "$@"
 # Nor beside one that's left when lidwatch is killed along with the tracker. Lidwatch is paused
 # first, so that it can't note what happened.
 set -- --resume run --awake 1s=restart --grace 1m sh job 'echo $PPID > tracker; sleep 5'
-"$PROGRAM" "$@" > out 2> err &
-timeout 20 sh -c 'until [ -s tracker ]; do sleep 0.1; done'
-kill -STOP $!
+start_lidwatch "$@"
+wait_until '[ -s tracker ]'
+kill -STOP "$lidwatch"
 kill -KILL "$(cat tracker)"
-kill -KILL $!
-wait $! || true
+expect_end 137 KILL
 expect_no_carrying_on "$@"
 
 # A child that lidwatch was started with, such as the reader in 2> >(tee log), isn't the job's.

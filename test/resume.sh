@@ -76,8 +76,8 @@ ls /proc/$$/fd > open_files
 if [ "$LIDWATCH_START" = 1 ]; then touch ready; until [ -e enough ]; do sleep 0.1; done; fi
 END
 busy=$(seq -f '--awake %g0ms=continue' 1 300)
-"$PROGRAM" --resume link $busy sh holder 2> report &
-until [ -e ready ]; do sleep 0.1; done
+start_lidwatch --resume link $busy sh holder
+wait_for_file ready
 for _ in $(seq 100); do
   for name in link card/new; do
     expect_exit 125 --resume $name $busy sh holder
@@ -89,7 +89,7 @@ done
 cp card/new copy
 expect_exit 0 --resume copy $busy sh holder
 touch enough
-wait $!
+expect_end 0
 [ -L link ]
 mv open_files with_resume
 expect_exit 0 sh holder
@@ -111,10 +111,9 @@ touch "locked$LIDWATCH_START"
 sleep 60
 END
 for start in $(seq 5); do
-  "$PROGRAM" --resume killed sh locker &
-  timeout 20 sh -c "until [ -e locked$start ]; do sleep 0.1; done"
-  kill -KILL $!
-  wait $! || true
+  start_lidwatch --resume killed sh locker
+  wait_for_file "locked$start"
+  expect_end 137 KILL
 done
 expect_exit 0 --resume killed sh locker
 [ "$(grep -c 'off for' err)" = 5 ]

@@ -56,15 +56,11 @@ touch ready
 until [ -e shutdown ]; do sleep 0.1; done
 exit 3
 END
-"$PROGRAM" --retry 100 sh doomed > out 2> err &
-timeout 20 sh -c 'until [ -e ready ]; do sleep 0.1; done'
-kill -STOP $!
+start_lidwatch --retry 100 sh doomed
+wait_for_file ready
+kill -STOP "$lidwatch"
 touch shutdown
 sleep 1
-kill -TERM $!
-kill -CONT $!
-code=0
-wait $! || code=$?
-[ "$code" = 143 ]
+expect_end 143 TERM CONT
 expect_output 'start 1'
 expect_no_text err retry
