@@ -52,7 +52,7 @@ table order_for(action: Action) -> Order {
 
 // Nothing more can be done to a job that has ended by itself, but to give a failed one another try.
 // A restart gives it one, since the job resumes before a look, and may fail at once because of the
-// sleep. Otherwise a retry does, which ranks as a restart. A stop denies it either.
+// sleep. Otherwise a retry does, which ranks as a restart. A stop rules out both.
 fn Supervisor.choose_after_own_end(self, end: JobEnd, due: [Rule], strongest: Action) -> Choice {
   finish = Order.finish(:ended(end))
   is_restart_due = due.any(rule => rule.action is :restart)

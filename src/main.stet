@@ -9,15 +9,15 @@ import ./closing { Closing }
 import ./job
 import ./journal { Kept }
 import ./opening { Opening }
+import ./options { Options }
+import ./outcome { own_failure_code }
+import ./record_file { Holder, RecordLock }
 import ./report_file
+import ./runner { caught_signals }
 import ./saving
 import ./supervisor
 import ./survivors/lookout { Lookout }
 import ./survivors/traces { Traces }
-import ./options { Options }
-import ./outcome { own_failure_code }
-import ./record_file { Holder, RecordLock }
-import ./runner { caught_signals }
 
 // Two copies of the job never run at once, and a job that's been stopped is never started again.
 claim before job.Job.start {
@@ -68,6 +68,11 @@ fn supervise(given: Options) -> u8 {
   claim before record_file.save { given.report is none or report_file.check returned _ }
   claim before job.Job.start { given.report is none or report_file.check returned _ }
 
+  // A finished run's record is left as it is.
+  claim before record_file.save {
+    every opening.find_run returned found { found.standing is not :finished(_) }
+  }
+
   claim if succeeds {
     last opening.find_run returned found and match found.standing {
       :ready => last runner.run_the_job returned reached and result == reached.exit_code()
@@ -91,7 +96,6 @@ fn see_through(edit found: Opening, real_path: Text?, signals: sockets.SignalQue
     :called_off(early) | :finished(early) => early
   }
 
-  // A finished run's record is left as it is.
   files: List<Kept> = if found.standing is :finished(_) { [:report] } else { [:record, :report] }
   closing.wind_up(edit found.run, ending, files, signals)
 }
