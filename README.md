@@ -1,260 +1,207 @@
 # lidwatch
 
-Supervises a job on a Linux laptop that often sleeps. It compares three clocks to tell a sleep from
-a clock correction, holds the job to limits that each follow one clock, and reports every awake
-stretch and gap.
+Lidwatch runs a long job on a Linux laptop that often sleeps, and stops it if it overruns. "Four
+hours" could mean four hours of work or four hours on the wall, so each limit names the clock that
+it follows. You can also have the job refreshed or restarted after a long sleep, retried if it
+fails, and carried on after the battery dies. A report shows when the laptop was awake and asleep,
+and what was done.
 
-Build it with `stet release -o out/lidwatch`. Then, with your own job in place of `./make-maps`:
+## Running a job
 
-    out/lidwatch --awake 4h --after-sleep 2h=restart --elapsed 3h=refresh --calendar 06:00 ./make-maps north
+Build lidwatch, and then give it your limits, followed by the job's command:
 
-To see a limit pass without waiting for hours:
-
+    stet release -o out/lidwatch
     out/lidwatch --awake 2s sleep 60
 
-## Limits and rules
+This job may have two seconds of awake time, so lidwatch stops it, exits with 124, and prints a
+report like this one:
 
-| Option | Follows | During sleep | When the date is set |
-|-|-|-|-|
-| `--awake 4h` | the running clock | stands still | isn't affected |
-| `--elapsed 8h` | the uptime | goes on | isn't affected |
-| `--calendar 06:00` | the calendar | goes on | moves with it |
+    Job:     sleep 60
+    Result:  stopped, because the awake limit of 2s passed
+    Time:    0:00:02.0 elapsed, 0:00:02.0 awake, 0:00:00.0 asleep
 
-A calendar time is `06:00` (the next one), `2027-01-08T06:00` (local) or
-`2027-01-08T06:00:00+08:00`. A limit counts from the start of the run, across restarts, and passes
-once. It stops the job, unless it names another action, as in `--elapsed 3h=refresh`.
+         From         To  Calendar                 What happened
+    0:00:00.0  0:00:02.0  2027-01-07 08:00:00 UTC  awake for 2s
+    0:00:00.0             2027-01-07 08:00:00 UTC    started the job
+    0:00:02.0             2027-01-07 08:00:02 UTC    the awake limit of 2s passed: stop
+    0:00:02.0             2027-01-07 08:00:02 UTC    sent the job SIGTERM
+    0:00:02.0             2027-01-07 08:00:02 UTC    the job was ended by SIGTERM
 
-`--after-sleep 30m=restart` acts after every sleep of at least that length. With no such rule the
-job just continues. All four options can be repeated. Of the rules that come due together, only the
-strongest action is taken. From weakest to strongest:
+A night's work might get four hours awake, be restarted after any sleep of two hours or more, and
+have to end by six. Put your own job in place of `echo mapped`:
 
-| Action | What it does |
-|-|-|
-| `continue` | Only notes it in the report. |
-| `refresh` | Sends SIGHUP, or `--refresh-signal usr1` or `usr2`. The job has to handle it, or it will die. |
-| `restart` | Ends the job as `stop` does, and starts it again. |
-| `stop` | Sends SIGTERM, and SIGKILL after 10s of awake time, or `--grace LENGTH`. |
+    out/lidwatch --awake 4h --after-sleep 2h=restart --calendar 06:00 echo mapped
 
-The job's output passes through. Its input is empty, since a restart couldn't replay it, so write
-`sh -c 'exec ./make-maps < fields'` to give it some. Without `exec`, a refresh would go to the shell
-and kill it. The job finds in `LIDWATCH_START` which start of the run this is, from 1 and counting
-restarts and retries, so that it can pick up its own work.
-
-When the job's first process ends by itself, whether or not it failed, its helpers get the length of
-`--grace`, in awake time, to finish undisturbed. The job ends as soon as they have. Any that are
-still there get SIGTERM and another grace, and the report says "ended the helpers that the job left
-running". The exit code is still the job's own. A stop, a restart or a signal to lidwatch doesn't
-wait for them, and asks them to quit at once.
-
-**A paused lidwatch holds the job to no limit.** It ignores Ctrl-Z, but SIGSTOP pauses it, and so
-does being in a background pipeline where another program reads the terminal. The job runs on.
+The job's output passes through. Its input is empty, so write `sh -c 'exec ./make-maps < fields'` to
+give it some. Without `exec`, a refresh would kill the shell. The variable `LIDWATCH_START` tells
+the job which start of the run this is, from 1, so that it can pick up its own work.
 
 The exit code is the job's own, or 128 plus the signal that ended it. Otherwise it's 124 if a limit
 or a rule stopped the job, 125 if lidwatch itself failed or was given a wrong option, 126 if the job
 couldn't be run or safely started again, and 127 if it wasn't found.
 
+## Limits and actions
+
+| Limit | During sleep | When the date is set |
+|-|-|-|
+| `--awake 4h` | It stands still. | It isn't affected. |
+| `--elapsed 8h` | It goes on. | It isn't affected. |
+| `--calendar 06:00` | It goes on. | It moves with the date. |
+
+A calendar time is `06:00` (the next one), `2027-01-08T06:00` (local) or
+`2027-01-08T06:00:00+08:00`. A limit counts from the start of the run, across restarts and retries.
+It stops the job, unless it names another action, as in `--elapsed 3h=refresh`. A sleep rule, such
+as `--after-sleep 30m=restart`, acts after every sleep of at least that length.
+
+All four options can be repeated. Of the rules that come due together, only the strongest action is
+taken. The actions run from weakest to strongest:
+
+| Action | What lidwatch does |
+|-|-|
+| `continue` | It only notes the rule in the report. |
+| `refresh` | It sends SIGHUP, or `--refresh-signal usr1` or `usr2`. A job that doesn't handle that dies. |
+| `restart` | It ends the job as `stop` does, and starts it again. |
+| `stop` | It sends SIGTERM, and SIGKILL after a grace of 10s awake, or `--grace LENGTH`. |
+
+Any other processes that the job starts are its *helpers*. When its first process ends by itself,
+they get the grace to finish. Any that remain get SIGTERM and another grace, and the report says so.
+
 ## Retrying a job that fails
 
-    out/lidwatch --retry 3 --awake 4h ./make-maps north
-
-With `--retry N`, a job that exits with a code other than 0, or dies of a signal, is started again
-as soon as its helpers have gone, up to N times in a run. N is from 0 to 100, and is 0 by default.
-With no retries left, the run ends with the last start's code. The limits go on counting, and the
-report has a row for each retry, such as "the job failed: retry 1 of 3".
-
-A job that couldn't be started isn't retried, nor is one that fails once a stop has come due or
-lidwatch has received a signal. A restart that a limit or a sleep rule calls for uses no retry.
+With `--retry N`, a job that exits with a code other than 0, or dies of a signal, is started again,
+up to N times in a run. N is from 0 to 100, and is 0 by default. The last start gives the exit code.
 
 ## Carrying a run on
 
-With `--resume FILE`, one command is safe to run at every boot:
+With `--resume FILE`, lidwatch keeps the run in FILE, so you can give the same command at each boot:
 
-    out/lidwatch --resume north.run --awake 4h --calendar 06:00 ./make-maps north
-
-FILE holds the whole run, so a copy serves as well. It's saved before the job starts, after each
-event and each awake minute, and at the end. A power cut loses only what came after the last save.
+    out/lidwatch --resume north.run --awake 4h --calendar 06:00 echo mapped
 
 | If FILE | Then |
 |-|-|
 | doesn't exist | A new run begins. To begin another later, remove FILE. |
-| has an unfinished run | The job starts again, with the allowances that were left. |
+| has an unfinished run | The job starts again, with the allowances and retries that were left. |
 | has a finished run | The job isn't started, and you get that run's report and exit code again. |
-| isn't a whole record, is in use, or is the report's file | Lidwatch exits with 125, and changes nothing. |
-| has another job, or other arguments, limits or sleep rules | The same. Other options may differ. |
+| has another job or other rules, isn't a record, or is in use | Lidwatch exits with 125, and changes nothing. |
 
-A run is finished once the job has ended by itself and isn't to be restarted or retried, or a stop
-has come due. A job that couldn't be started leaves it unfinished. So does a signal to lidwatch, as
-at shutdown, unless the job had already succeeded or a stop had come due.
+A run is finished once the job has ended by itself and isn't to be started again, or a stop has come
+due. A power cut leaves it unfinished, and so does a shutdown's SIGTERM, to lidwatch or to the job.
+**A job that catches SIGTERM shouldn't exit with 0 unless its work is done,** since that can finish
+the run.
 
-A shutdown may signal the job before lidwatch, which can't know why a job died. So if the last start
-dies of SIGTERM or exits with 143, the run is unfinished too, unless a stop has come due. The exit
-code is 143, and a retry that's left is used as for any failure. That rule has its limits:
-
-- A job that you end with a plain `kill`, or that exits with 143 for its own reasons, is started
-  again by the next command, every time. To be done with its run, remove FILE.
-- A job that a shutdown ends in any other way before lidwatch is signaled, as by SIGKILL or SIGHUP,
-  or that answers SIGTERM with another exit code, still finishes the run.
-- Only the first process counts. If that has succeeded, helpers that a shutdown kills before
-  lidwatch is signaled are taken to have finished.
-- A run that an earlier version saved as finished stays finished.
-
-**A job that catches SIGTERM shouldn't exit with 0 unless its work is done.** At a shutdown it may
-get that signal before lidwatch has asked it to quit, and its success would then finish the run.
-
-If lidwatch is killed, so is the job. A run that's carried on waits up to 2s for the last copy to
-go, and gives 126 if it hasn't. To help find that copy, the job gets FILE's real path in
-`LIDWATCH_RESUME`.
-
-Carrying a run on uses no retry. FILE keeps how many have been used, and those count against
-whatever `--retry` is given this time. A record from before there was a `--retry` has used none.
-
-The time off, from the last save until the run is carried on, is never awake time and triggers no
-sleep rule. It counts as elapsed time if the laptop hasn't booted in between. **After a boot it
-counts as zero,** since only the calendar could measure it, and that may be wrong. So `--elapsed`
-doesn't count the hours that a battery lay flat. For that use `--calendar`, which keeps the moment
-that was fixed at the first start.
-
-Limits that passed in the time off come due together, before the job starts. A stop gives 124
-without starting it. A refresh or a restart is met by the start itself.
-
-## Other programs' processes
-
-The job is never started beside a process of its last copy, and the run ends with 126 instead. A
-process that was never the job's holds up nothing, unless lidwatch can't tell whose it is. Then it
-still refuses, and names that process in the report. That happens in these cases:
-
-- Lidwatch was given a child, as when a script starts something and then execs it, and that leaves
-  an orphan in the last second of a copy of the job that ends badly. It ends badly if any of its
-  processes had to be killed, its helpers had to be ended, it died of SIGKILL or crashed, or it
-  exited with 101 or 102. Some of those can also mean that the job's tracker has died, which is the
-  process named stet-exec. Such an orphan also keeps the run from being carried on, until it's gone.
-- A run is carried on, and another process group has come to have an ID that's in FILE, but has lost
-  its leader. If an earlier version saved FILE, any process with such an ID is taken for the job's.
-- A run is carried on, and the process has FILE's real path in `LIDWATCH_RESUME`.
+The time off is never awake time, and triggers no sleep rule. It counts as elapsed time, but **after
+a boot it counts as zero,** since only the calendar could measure it. To count the hours that a
+battery lay flat, use `--calendar`.
 
 ## The report
 
-It's printed on standard error at the end. With `--report FILE` it's kept in that file instead, and
-saved after each event and each awake minute, so there's one to read even if the battery dies.
-If FILE is an ordinary file that exists at the start, it has to be empty or begin as a report does.
-Otherwise lidwatch exits with 125, starts nothing and changes no file. **An earlier report is
-replaced,** along with anything that was added to it, and so is whatever the job writes there. A
-stream, as in `--report /dev/stdout >> log`, gets each save in turn.
+The report has a row for each awake stretch, sleep, time off and event. It's printed on standard
+error at the end. With `--report FILE` it's kept in that file instead, so there's one to read even
+if the battery dies. **An earlier report there is replaced,** but a file that holds anything else is
+refused with 125. Both this file and that of `--resume` are saved before the job starts, after each
+event and each awake minute, and at the end.
 
-    Job:     maps north
-    Result:  stopped, because the calendar limit of 2027-01-08 06:00:00 UTC passed
-    Time:    23:45:01.0 elapsed, 1:30:01.0 awake, 22:15:00.0 asleep
+[NOTES.md](NOTES.md) gives the rules for rarer cases.
 
-          From          To  Calendar                 What happened
-     0:00:00.0   0:40:00.5  2027-01-07 08:00:00 UTC  awake for 40m 0.5s
-     0:00:00.0              2027-01-07 08:00:00 UTC    started the job
-     0:40:00.5   0:55:00.5  2027-01-07 08:40:00 UTC  asleep for 15m
-     0:55:00.5   1:25:00.5  2027-01-07 08:55:00 UTC  awake for 30m
-     1:05:01.0              2027-01-07 08:58:01 UTC    the calendar was set back by 7m
-     1:25:00.5   6:25:00.5  2027-01-07 09:18:00 UTC  asleep for 5h
-     6:25:00.5   6:45:00.5  2027-01-07 14:18:00 UTC  awake for 20m
-     6:25:01.0              2027-01-07 14:18:01 UTC    the elapsed limit of 3h passed: refresh (outranked)
-     6:25:01.0              2027-01-07 14:18:01 UTC    the laptop slept for 2h or more: restart
-     6:25:01.0              2027-01-07 14:18:01 UTC    sent the job SIGTERM
-     6:25:01.0              2027-01-07 14:18:01 UTC    the job was ended by SIGTERM
-     6:25:01.0              2027-01-07 14:18:01 UTC    started the job
-     6:45:00.5  23:45:00.5  2027-01-07 14:38:00 UTC  asleep for 17h
-    23:45:00.5  23:45:01.0  2027-01-08 07:38:00 UTC  awake for 0.5s
-    23:45:01.0              2027-01-08 07:38:01 UTC    the calendar limit of 2027-01-08 06:00:00 UTC passed: stop
-    23:45:01.0              2027-01-08 07:38:01 UTC    the laptop slept for 2h or more: restart (outranked)
-    23:45:01.0              2027-01-08 07:38:01 UTC    sent the job SIGTERM
-    23:45:01.0              2027-01-08 07:38:01 UTC    the job was ended by SIGTERM
+## Known limits
 
-A run that was carried on is reported from its first start. Each time off has a row, such as "off
-for 5m" or "off, and the laptop booted: the calendar moved forward by 9h", and the Time line ends
-with their total, as in ", 0:05:00.0 off".
+These can affect any run:
 
-The clocks are read once a second, so an action can come up to a second after waking. A gap's length
-is measured, but its place is only known to half a second. Sleeps within the same second count as
-one. A sleep or a correction of under 0.1s isn't listed, and triggers no sleep rule.
+- The clocks are read once a second, so an action can come up to a second after waking. A sleep's
+  place is only known to half a second, and sleeps within the same second count as one. A sleep or a
+  correction of under 0.1s isn't noticed.
+- Retries have no pause, so a job that fails at once uses them all at once.
+- A job that asks for a password is paused, and what you type goes to the shell.
+- A paused helper outside the job's process group isn't woken, so it's killed without a chance to
+  clean up. So is any paused helper that's left when the job ends by itself.
+- SIGUSR1, SIGUSR2, SIGALRM or SIGPWR kills lidwatch and the job, with no grace, as SIGKILL does.
+- A paused lidwatch holds the job to no limit. It ignores Ctrl-Z, but SIGSTOP pauses it, and so does
+  being in a background pipeline where another program reads the terminal.
+
+These come with `--resume`:
+
+- The working folder isn't compared, so one FILE used from two folders gives the first one's result.
+- A wrong date, at the start or at one boot, can finish a `--calendar` run for good.
+- A power cut gives back the awake time and the retries that were used since the last save.
+- Lidwatch can't know why a job died. One that you end with a plain `kill`, or that exits with 143,
+  is started again by the next command. One that a shutdown ends in another way before lidwatch is
+  signaled, as by SIGKILL, finishes the run. If its first process has succeeded, helpers that a
+  shutdown kills that early are taken to have finished.
+
+**Two copies of the job can overlap, in rare cases.** Before it starts the job again, lidwatch looks
+for the last copy's processes, and exits with 126 if it finds one. If lidwatch is killed, the next
+one looks by the IDs in FILE, and by the job's variable `LIDWATCH_RESUME`, which has FILE's real
+path. That can miss a process that's another user's, or that has dropped the variable, as under
+`env -i`:
+
+- It's missed if lidwatch was killed between that start and its save.
+- It's missed if it left the job's process group, and the job's *tracker* was killed too or gave up
+  on it. The tracker is the process named stet-exec, which ends the job when lidwatch is killed.
+
+Removing FILE during a run also lets a second lidwatch start the job, until the next save.
+
+**Another program's process can be taken for the job's.** Lidwatch then exits with 126 in place of a
+start, and names that process in the report. That happens in these cases:
+
+- Lidwatch was given a child, as when a script starts something and then execs it, and that leaves
+  an orphan in the last second of a copy that ends badly. A copy ends badly if any of its processes
+  had to be ended or killed, it died of SIGKILL or crashed, or it exited with 101 or 102.
+- Another process group has come to have an ID that's in FILE, and has lost its leader. In a FILE
+  that's too old to have start times, any process with such an ID counts.
+- The process has FILE's real path in `LIDWATCH_RESUME`.
 
 ## What's proved
 
-Here a job has "ended" only once its last process has gone, helpers included.
-
-For any readings of the clocks, it's proved of lidwatch's decisions that:
+Here a job has "ended" only once its helpers have too. For any readings of the clocks, it's proved
+of lidwatch's decisions that:
 
 - Sleep uses up neither an awake-time allowance nor the grace before lidwatch sends SIGKILL.
-- Setting the calendar changes no decision or wait, then or later, in a run that has no calendar
-  limit. In any run, it never changes when an awake or elapsed limit is due. Sleeps and corrections
-  of 0.1s or more are told apart, and measured exactly.
+- Setting the calendar never changes when an awake or elapsed limit is due, and changes no decision
+  in a run that has no calendar limit. Sleeps and corrections of 0.1s or more are told apart, and
+  measured exactly.
 - A running job gets the strongest action that's due, and no other. A limit stays in force until it
-  passes, and passes only once.
-- Lidwatch plans to read the clocks again a second after it last did, or at the nearest limit or the
-  end of the grace if that's sooner.
-- A job that ended before it was asked to quit keeps its own exit code, unless it's to be restarted
-  or retried, or lidwatch has received a signal. If a job was stopped, the result names the last
-  signal that lidwatch saw before it ended or, if there was none, the rule that stopped it.
-- If the runtime says that it had to end helpers, the run never succeeds without a row for that.
+  passes, and passes only once. The next look at the clocks is planned within a second, and no later
+  than the nearest limit or the end of the grace.
+- A job that ended before it was asked to quit keeps its own exit code, unless it's to be started
+  again or lidwatch has received a signal. A stopped job's result names the signal or the rule.
 - A retry is granted exactly when the job has failed by itself, a retry is left, and no restart,
   stop or signal came with its end. Nothing else uses one up.
-- Carrying a run on gives back no retry that was saved as used. A power cut does give back those
-  that were used since the last save.
-- Each instant of the run is in exactly one awake stretch, gap or time off, and each sleep that's
-  seen adds one gap of exactly its length.
-- Carrying a run on leaves its awake time just as it was saved, and adds the time off to its elapsed
-  time, or nothing after a boot. The limits that have passed by then come due, and no other limit or
-  sleep rule does. The date makes no difference unless the run has a calendar limit.
-- A stop that has come due finishes the run, whatever the clocks say later. Without one, a job that
-  dies of SIGTERM or exits with 143 never does.
+- Each instant of the run is in exactly one awake stretch, sleep or time off.
+- Carrying a run on keeps its saved awake time and used retries, and adds the time off to its
+  elapsed time, or nothing after a boot. Just the limits that have passed by then come due.
+- A stop that has come due finishes the run. Without one, a job that dies of SIGTERM or exits with
+  143 never does.
+- If Stet's runtime says that it had to end helpers, the run never succeeds without a row for that.
 
 It's proved of the code around those decisions that:
 
-- Once the options are parsed, each limit and sleep rule keeps its own clock and action, and
-  `--retry` its number. Handing them to the run is only tested.
-- Each decision is given the clocks as they were read after the wait, and the job's end or the
-  signal that the wait returned. Lidwatch tries to send each signal that's decided on, just once,
-  and sends no other itself but a SIGCONT when the job is asked to quit.
-- The job is only restarted or retried once its last copy is reported to have ended and a search has
-  then found none of its processes, and never after a stop. If the search finds one, or fails, the
-  run ends there, even if a retry was granted. The search takes the runtime's word for it that a
-  copy that didn't end badly has left none.
-- A record reads back just as it was written. The job is never started if the record that was read
-  is finished, or if a stop came due in the time off. Once FILE has been found unfit, nothing is
-  saved.
-- With `--report`, nothing is started or saved until its file has passed the check at the start.
-  What that check accepts is only tested.
-- The loop that enforces the limits touches no file and prints nothing.
-- The exit code for each outcome is the one given above.
-- The report's table has one row for each stretch, gap, time off and recorded event, with each
-  event under the stretch in which it was noticed. Each rule that came due is recorded once, and is
-  marked "(outranked)" exactly when a stronger action was taken or under way, where a retry ranks
-  as a restart. Each retry is recorded once, just after the job's end.
+- Each parsed limit and sleep rule keeps its own clock and action, and `--retry` its number.
+- Each decision is given fresh clocks, and lidwatch tries once to send each signal that's decided
+  on. The loop that does so touches no file and prints nothing.
+- The job is only started again once its last copy is reported to have ended and a search has found
+  none of its processes, and never after a stop or once its run was saved as finished.
+- A record reads back just as it was written. Nothing is saved once the file for `--resume` has been
+  found unfit, and nothing is started or saved until the file for `--report` has passed its check.
+- Each outcome has the exit code that's given above.
+- The report has one row for each stretch, sleep, time off and recorded event. Each retry, and each
+  rule that came due, is recorded once. A rule is marked "(outranked)" exactly when a stronger
+  action was taken or under way, where a retry ranks as a restart.
 
 ## What's only tested
 
-- **The processes that a job leaves behind.** Stet's runtime finds them, times both their graces,
-  ends them, and reports that and the job's end once they've gone, so the proofs stop there.
-  test/helpers_finish_or_are_reported.sh checks that they either finish or are reported, test/helpers_grace_is_awake_time.sh that neither
-  sleep nor the calendar uses up a grace, and test/no_start_beside_a_survivor.sh that the search finds one that the
-  runtime gave up on or lost track of. Telling the job's processes from others is only tested too.
-- **Waking on time.** The proof is about the wait that's asked for. test/slow_disk.sh checks that
-  the thread that saves the report doesn't hold up the loop.
-- **That one FILE never has two copies running.** A lock on FILE keeps out a second lidwatch, and
-  test/resume.sh races several. The lock goes if lidwatch is killed, so the next one looks for the
-  job's saved tracker, process group and survivors, and for `LIDWATCH_RESUME`, as test/no_overlap_after_a_kill.sh
-  checks. That can miss a process that has dropped the variable, as under `env -i`, or is another
-  user's: if lidwatch was killed before that start was saved, or if the process left the group and
-  the tracker was killed too or gave up on it.
-- **Saving the record:** when it's saved, that a power cut leaves it whole, and that a damaged one
-  is refused. So are reading an earlier version's record, noticing a boot, what a signal after the
-  job's end leaves, and the number in `LIDWATCH_START`.
-- That a job that couldn't be started isn't retried, and that a signal that came before the job's
-  end is seen in time to prevent a retry.
-- Reading the clocks, parsing the options, and working out a calendar limit's moment.
-- The rest of the report's wording, its times and totals, and printing and saving it.
-- Ending by the signal that was received, the exit code 125, and whether a job that couldn't be
-  started was missing (127) or not (126).
+- Stet's runtime finds the job's helpers, times their graces and ends them, so the proofs stop
+  there. Whether a search finds every process of the last copy, and no other, is only tested, and so
+  is the lock that keeps a second lidwatch from using FILE.
+- The tests check when the files are saved, that a power cut leaves the record whole, that a damaged
+  record is refused and an earlier version's is read, and which files `--report` may replace.
+- They check reading the clocks, waking on time, noticing a boot, parsing the options and handing
+  them to the run, and working out a calendar limit's moment.
+- They check that a signal is seen in time to prevent a retry or to leave a run unfinished, that
+  lidwatch ends by it, and that a job that couldn't be started isn't retried.
+- They check `LIDWATCH_START`, the report's wording and totals, printing it, the exit code 125, and
+  whether a job that couldn't be started gives 126 or 127.
 
-The tests compare whole simulated runs with a model, down to the events in the report. Their jobs
-succeed, fail, quit at once or refuse to, and some runs are retried, interrupted, or cut off and
-carried on. The scripts run the built program on real processes, with the kernel's clock readings
-shifted as a sleep would shift them, or with its system calls slowed or refused. None really
-suspends or boots a machine.
-
-That the running clock and the uptime never go back is checked at run time, against the last look.
+The tests compare whole simulated runs with a model. The scripts in test/ run the built program on
+real processes, with the kernel's clocks shifted as a sleep would shift them. None of them really
+suspends or boots a machine. That the clocks for awake and elapsed time never go back is checked at
+each look.
