@@ -39,7 +39,7 @@ wait_until() {
 
 wait_for_file() { wait_until "[ -e $1 ]"; }
 
-# expect_end CODE [SIGNAL...]: sends $lidwatch those signals, waits for it, and checks its exit code.
+# expect_end CODE [SIGNAL...]: sends $lidwatch those signals, and checks the code that it ends with.
 expect_end() {
   expected_code=$1
   shift
@@ -47,7 +47,7 @@ expect_end() {
   code=0
   wait "$lidwatch" || code=$?
   lidwatch=
-  [ "$code" = "$expected_code" ] || { echo "expected exit code $expected_code, but got $code"; exit 1; }
+  [ "$code" = "$expected_code" ] || { echo "expected code $expected_code, but got $code"; exit 1; }
 }
 
 skip() { echo "$1" > "$SKIP_FILE"; exit 0; }
